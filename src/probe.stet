@@ -1,0 +1,54 @@
+// The child process that sleeps, and what it and the runner say to each other:
+//
+//   probe:   ready
+//   runner:  go             once the probe's slack is in place
+//   probe:   BEGAN WOKE     a line for each sleep, all sent after the last one
+import clock { FineClock, Timer }
+import error
+import io
+import ./units { Count, Instant, Interval }
+
+pub const ready_line = "ready\n"
+pub const go_line = "go\n"
+
+pub data Sleep { began: Instant, woke: Instant }
+
+fn is_released() -> Bool { io.read_stdin() == go_line.bytes }
+
+fn timed_sleep(interval: Interval) -> Sleep {
+  duration = interval / 1000 * 1us
+  began = FineClock.nanos()
+
+  // This is one nanosleep on the main thread, which is the one that /proc/PID/timerslack_ns
+  // governs. Timer.sleep waits in poll calls, to which Linux adds slack of its own.
+  Timer.block_core(duration)
+  Sleep { began, woke: FineClock.nanos() }
+}
+
+pub fn run(interval: Interval, wakeups: Count) {
+  claim before Timer.block_core(_) { is_released returned true }
+
+  io.write_stdout(ready_line)
+  if not is_released() { fail error.other("the runner didn't release this probe") }
+
+  var sleeps = List<Sleep>()
+  for _ in 0..wakeups { sleeps.push(timed_sleep(interval)) }
+
+  io.with_stdout(add => {
+    for sleep in sleeps { add("{sleep.began} {sleep.woke}\n") }
+  })
+}
+
+fn parse_sleep(line: [u8]) -> Sleep? {
+  (began, woke) = line.cut(' ')
+  Sleep { began: try Instant.of(try began.to_int()), woke: try Instant.of(try (try woke).to_int()) }
+}
+
+// Reads all that a probe printed. Returns none unless it's a whole report of that many wakeups.
+pub fn parse_report(output: [u8], wakeups: Count) -> List<Sleep>? {
+  lines = try (try output.strip_prefix(ready_line)).strip_suffix("\n")
+  var sleeps = List<Sleep>()
+  for line in lines.split('\n') { sleeps.push(try parse_sleep(line)) }
+
+  if sleeps.size == wakeups { sleeps } else { none }
+}

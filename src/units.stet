@@ -1,0 +1,17 @@
+// The quantities that a sweep deals in. Every time is in whole nanoseconds.
+
+// About 31 years. It leaves room to add a slack or an interval to any clock reading.
+pub const max_nanos = 1_000_000_000_000_000_000
+
+// Linux takes a slack of 0 to mean "use the default", so this is the least that can be granted.
+pub const no_slack = 1
+
+pub type Slack = Int where no_slack <= it <= max_nanos
+
+// A sleep can only be asked for in whole microseconds.
+pub type Interval = Int where 1000 <= it <= max_nanos and it % 1000 == 0
+
+pub type Count = Int where it >= 1
+
+// A reading of the monotonic clock.
+pub type Instant = Int where 0 <= it <= 1 << 62
