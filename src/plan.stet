@@ -1,0 +1,82 @@
+// A sweep plan, and the probes that it calls for.
+import json { Json }
+import time { NanoDuration }
+import ./units { Count, Interval, Slack, max_nanos, no_slack }
+
+// Linux can't have more processes than this (PID_MAX_LIMIT).
+const max_probes = 1 << 22
+
+type PlannedSlack = NanoDuration where 0 <= it.ns <= max_nanos, "must be from 0 to 31 years"
+
+type PlannedInterval = NanoDuration
+  where 1000 <= it.ns <= max_nanos, "must be from 1us to 31 years",
+    it.ns % 1000 == 0, "must be a whole number of microseconds"
+
+type PlannedTimeout = NanoDuration where it.ns >= 1_000_000, "must be at least 1ms"
+type PlannedIntervals = List<PlannedInterval> where not it.is_empty(), "can't be empty"
+
+data Plan is Json {
+  slacks: List<PlannedSlack>,
+  intervals: PlannedIntervals,
+  probes: Count = 1,  // for each pair of a slack and an interval
+  wakeups: Count = 100,
+  timeout: PlannedTimeout? = none,
+}
+
+pub data Probe {
+  number: Int,  // counts from 1, in the order of launch
+  slack: Slack,
+  interval: Interval,
+  wakeups: Count,
+  timeout: Duration,  // counts from when it's released
+}
+
+pub data TooManyProbes {}
+
+TooManyProbes is Shown {
+  fn text(self) -> LogLine { "it calls for more processes than Linux can run" }
+}
+
+// Twice as long as the probe would take if every wakeup used all of its slack, and then some.
+fn default_timeout(slack: Slack, interval: Interval, wakeups: Count) -> Duration {
+  (interval + slack).ceil_div(1000) * 1us * wakeups * 2 + 10s
+}
+
+// The baseline is always among them, and a planned slack of 0 is another name for it.
+fn Plan.distinct_slacks(self) -> List<Slack> {
+  var slacks = Set<Slack>()
+  slacks.add(no_slack)
+  for slack in @slacks {
+    if slack.ns > 0 { slacks.add(slack.ns) }
+  }
+
+  slacks.keys()
+}
+
+fn Plan.distinct_intervals(self) -> List<Interval> {
+  var intervals = Set<Interval>()
+  for interval in @intervals { intervals.add(interval.ns) }
+  intervals.keys()
+}
+
+// The slack varies fastest, so that no value's probes all start ahead of another's.
+fn Plan.expand(self) -> List<Probe> {
+  slacks = @distinct_slacks()
+  intervals = @distinct_intervals()
+  if @probes > max_probes / slacks.size / intervals.size { fail TooManyProbes {} }
+
+  var probes = List<Probe>()
+  for _ in 0..@probes {
+    for interval in intervals {
+      for slack in slacks {
+        timeout = @timeout?.duration() else default_timeout(slack, interval, @wakeups)
+        probes.push(Probe { number: probes.size + 1, slack, interval, wakeups: @wakeups, timeout })
+      }
+    }
+  }
+
+  probes
+}
+
+// Reads a plan's JSON, and returns the probes to launch.
+pub fn parse(source: [u8]) -> List<Probe> { json.decode_strict<Plan>(source).expand() }

@@ -1,0 +1,68 @@
+fn pairs(source: Str) -> List<(Int, Int)> {
+  parse(source).map(probe => (Int(probe.slack), Int(probe.interval)))
+}
+
+fn refusal(source: Str) -> Text {
+  _ = parse(source) catch e { return "{e}" }
+  panic("the plan was accepted")
+}
+
+test "every slack meets every interval, beside a baseline" {
+  expect pairs(`{"slacks": ["50us", "1.5ms"], "intervals": ["1ms", "2s"]}`) == [
+    (1, 1_000_000),
+    (50_000, 1_000_000),
+    (1_500_000, 1_000_000),
+    (1, 2_000_000_000),
+    (50_000, 2_000_000_000),
+    (1_500_000, 2_000_000_000),
+  ]
+}
+
+test "a slack of 0 is the baseline, and a repeated value counts once" {
+  expect pairs(`{"slacks": ["7ns", "0", "1ns", "7ns"], "intervals": ["1ms", "1000us"]}`)
+    == [(1, 1_000_000), (7, 1_000_000)]
+}
+
+test "repeats take turns, and are numbered in order" {
+  source = `{"slacks": ["9ns"], "intervals": ["1us"], "probes": 2, "wakeups": 5, "timeout": "3s"}`
+  probe = Probe { number: 1, slack: 1, interval: 1000, wakeups: 5, timeout: 3s }
+  expect parse(source) == [
+    probe,
+    Probe { ..probe, number: 2, slack: 9 },
+    Probe { ..probe, number: 3 },
+    Probe { ..probe, number: 4, slack: 9 },
+  ]
+}
+
+test "the default timeout leaves room for every sleep and its slack" {
+  expect parse(`{"slacks": ["1s"], "intervals": ["2s"]}`)[1].timeout == 610s
+}
+
+test "the longest plan doesn't overflow its timeout" {
+  longest = `["277777h"]`
+  source = "\{\"slacks\": {longest}, \"intervals\": {longest}, \"wakeups\": {Int.max_value()}}"
+  expect parse(source).all(probe => probe.timeout > 277_777h)
+}
+
+test "a slack or an interval that can't be used is refused" {
+  expect refusal(`{"slacks": [` + each(`"-1ns"`, `"300000h"`) + `], "intervals": ["1ms"]}`)
+    == `"slacks[0]": must be from 0 to 31 years`
+  expect refusal(`{"slacks": ["50"], "intervals": ["1ms"]}`) == `"slacks[0]": isn't valid`
+  expect refusal(`{"slacks": [], "intervals": []}`) == `"intervals": can't be empty`
+  expect refusal(`{"slacks": [], "intervals": ["0"]}`)
+    == `"intervals[0]": must be from 1us to 31 years`
+  expect refusal(`{"slacks": [], "intervals": ["1500ns"]}`)
+    == `"intervals[0]": must be a whole number of microseconds`
+}
+
+fn refusal_of_field(field: Str) -> Text {
+  refusal(`{"slacks": ["1ms"], "intervals": ["1ms"], ` + field + "}")
+}
+
+test "a bad count, a bad timeout or a misspelled name is refused" {
+  expect refusal_of_field(`"probes": 0`) == `"probes": must be at least 1`
+  expect refusal_of_field(`"probes": 2097153`) == "it calls for more processes than Linux can run"
+  expect refusal_of_field(`"wakeups": 0`) == `"wakeups": must be at least 1`
+  expect refusal_of_field(`"timeout": "0"`) == `"timeout": must be at least 1ms`
+  expect refusal_of_field(`"wakeup": 5`).ends_with("Did you mean wakeups?")
+}
