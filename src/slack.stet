@@ -1,0 +1,51 @@
+// Sets another process's timer slack, and makes sure that it took.
+import io
+import ./proc_file { ProcFile }
+import ./units { Slack }
+
+// A process's entry /proc/PID/timerslack_ns.
+pub port SlackEntry {
+  write(pid: Int, nanos: Slack) -> done | failed(Text)
+  read(pid: Int) within forever -> holds(Int) | failed(Text)
+}
+
+pub data Procfs {}
+
+default SlackEntry = Procfs {}
+
+pub Procfs is SlackEntry {
+  fn write(self, pid: Int, nanos: Slack) -> SlackEntry.write {
+    ProcFile.write_timer_slack(pid, nanos) catch e { return :failed(e.message) }
+    :done
+  }
+
+  fn read(self, pid: Int) -> SlackEntry.read {
+    text = io.read_text("/proc/{pid}/timerslack_ns") catch e { return :failed("{e.reason}") }
+    :holds(text.trim().to_int() else return :failed("it isn't a number"))
+  }
+}
+
+pub type Refusal = not_written(Text) | not_read(Text) | differs(Int)
+
+pub fn Refusal.describe(self) -> Text {
+  match self {
+    :not_written(reason) => "its slack couldn't be written: {reason}"
+    :not_read(reason) => "its slack couldn't be read back: {reason}"
+    :differs(found) => "its slack read back as {found} ns"
+  }
+}
+
+// Linux may accept a write and ignore it, as it does for a real-time process. So only the value
+// that is read back counts.
+pub fn grant(pid: Int, slack: Slack) {
+  claim before SlackEntry.write(target, nanos) { target == pid and nanos == slack }
+  claim before SlackEntry.read(target) { target == pid and SlackEntry.write returned :done }
+  claim succeeds == (last SlackEntry.read returned :holds(found) and found == slack)
+
+  if SlackEntry.write(pid, slack) is :failed(reason) { fail Refusal.not_written(reason) }
+  match SlackEntry.read(pid) {
+    :holds(found) => if found != slack { fail Refusal.differs(found) }
+    :failed(reason) => fail Refusal.not_read(reason)
+    :timed_out | :canceled | :malformed => fail Refusal.not_read("the read didn't finish")
+  }
+}
