@@ -1,0 +1,113 @@
+// The probes here are scripts. main.tests runs real ones.
+import exec { FakeExec, FakeStreams, Script, ScriptStep, Scripts }
+import sim
+import system { FakeLog }
+import ./fakes { FakeEntries }
+import ./probe { Sleep }
+import ./slack { SlackEntry }
+
+with Exec, Scripts = FakeExec.new(), Net = FakeStreams.new()
+with SlackEntry = FakeEntries {}, Log = FakeLog.new()
+
+table Behavior | slack: Int {
+  works        | 10
+  starts_late  | 11
+  denied       | 12
+  ignored      | 13
+  unreadable   | 14
+  cannot_start | 15
+  dies_early   | 16
+  never_ready  | 17
+  hangs        | 18
+  stops_short  | 19
+  exits_badly  | 20
+}
+
+fn Behavior.script(self) -> Script {
+  released: List<ScriptStep> = [:stdout("rea"), :sleep(1ms), :stdout("dy\n"), :read_until("go\n")]
+  report: List<ScriptStep> = [:sleep(1s), :stdout("100 15"), :sleep(1ms), :stdout("00\n")]
+  delay: List<ScriptStep> = [:sleep(9s)]
+  match self {
+    :works | :denied | :ignored | :unreadable => Script { steps: released + report }
+    :starts_late => Script { steps: delay + released + report }
+    :cannot_start => Script { runnable: false }
+    :dies_early => Script { steps: [:stderr("out of memory\n")], code: 102 }
+    :never_ready => Script { steps: [:sleep(1h)] }
+    :hangs => Script { steps: released + delay + report, ignores_signals: true }
+    :stops_short => Script { steps: released }
+    :exits_badly => Script { steps: released + report, code: 1 }
+  }
+}
+
+fn Behavior.expected(self) -> Outcome {
+  match self {
+    :works | :starts_late => :measured([Sleep { began: 100, woke: 1500 }])
+    :denied => :failed("its slack couldn't be written: not permitted")
+    :ignored => :failed("its slack read back as 50000 ns")
+    :unreadable => :failed("its slack couldn't be read back: access is denied")
+    :cannot_start => :failed("it couldn't be started")
+    :dies_early => :failed("it exited with code 102: out of memory")
+    :never_ready => :killed(10s)
+    :hangs => :killed(2s)
+    :stops_short => :failed("it didn't report its wakeups in full")
+    :exits_badly => :failed("it exited with code 1")
+  }
+}
+
+// Each probe has an interval of its own, by which its script is found.
+fn prepare(behaviors: [Behavior]) -> List<Probe> {
+  SlackEntry.denied = [Behavior.denied.slack]
+  SlackEntry.ignored = [Behavior.ignored.slack]
+  SlackEntry.unreadable = [Behavior.unreadable.slack]
+
+  var probes = List<Probe>()
+  for index, behavior in behaviors {
+    number = index + 1
+    interval = number * 1000
+    Exec.register("/proc/self/exe", behavior.script(), ["{interval}"])
+    probes.push(Probe { number, slack: behavior.slack, interval, wakeups: 1, timeout: 2s })
+  }
+
+  probes
+}
+
+test "each probe gets its own outcome, whatever the others do" (behaviors: List<Behavior>) {
+  probes = prepare(behaviors)
+  results = run(probes)
+  expect results.map(result => result.probe) == probes
+  expect results.map(result => result.outcome) == behaviors.map(behavior => behavior.expected())
+}
+
+test "a probe that never gets ready doesn't take the others down with it" {
+  expect run(prepare([:works, :never_ready])).map(result => result.outcome)
+    == [Behavior.works.expected(), :killed(10s)]
+}
+
+test "the probes sleep at the same time" {
+  sim.set_max_delay(0ms)  // Otherwise each call of a fake takes time too.
+  began = Clock.monotonic()
+  results = run(prepare(List.filled(200, Behavior.works)))
+  expect results.all(result => result.outcome is :measured(_))
+  expect Clock.monotonic() - began < 2s
+}
+
+test "a probe whose slack wasn't set is logged, and is never told to go" {
+  refused = each(Behavior.denied, Behavior.ignored, Behavior.unreadable)
+  result = run(prepare([refused, :works]))[0]
+  expect [Exec.stdin_of(0), Exec.stdin_of(1)] == ["", "go\n"]
+
+  :failed(reason) = refused.expected() else panic("these probes fail")
+  pid = result.pid else panic("it started")
+  expect Log.lines == [
+    "warn: a probe won't be measured probe=1 pid={pid} slack_ns={refused.slack} reason=\"{reason}\"",
+  ]
+}
+
+// Scripts.put is how bytes reach a fake child.
+test "no probe is told to go until every slack has been read back" {
+  _ = run(prepare([:works, :starts_late, :works]))
+  expect Scripts.put.calls.size == 3
+  expect before Scripts.put(_, _) {
+    SlackEntry.read.calls.count(call => call.result is not none) == 3
+  }
+}
