@@ -1,5 +1,8 @@
+import ./plan { Probe }
+import ./probe { Sleep }
+import ./results { Outcome, ProbeResult }
 import ./slack { SlackEntry }
-import ./units { Slack }
+import ./units { Interval, Slack }
 
 // Every process's /proc entry. The lists say what goes wrong, by the slack that's written.
 pub shared type FakeEntries {
@@ -22,4 +25,20 @@ pub FakeEntries is SlackEntry {
     slack = @slacks.get(pid) else default_slack
     if @unreadable.has(slack) { :failed("access is denied") } else { :holds(slack) }
   }
+}
+
+// The result of a probe whose wakeups overshot by these amounts.
+pub fn measured(number: Int, slack: Slack, interval: Interval, overshoots: [Int]) -> ProbeResult {
+  var sleeps = List<Sleep>(), now = 1_000_000_007
+  for nanos in overshoots {
+    sleeps.push(Sleep { began: now, woke: now + interval + nanos })
+    now += interval + nanos + 90
+  }
+
+  probe = Probe { number, slack, interval, wakeups: sleeps.size, timeout: 5s }
+  ProbeResult { probe, pid: 100 + number, outcome: :measured(sleeps) }
+}
+
+pub fn unmeasured(number: Int, slack: Slack, take outcome: Outcome) -> ProbeResult {
+  ProbeResult { ..measured(number, slack, 1000, [0]), outcome }
 }

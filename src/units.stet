@@ -15,3 +15,6 @@ pub type Count = Int where it >= 1
 
 // A reading of the monotonic clock.
 pub type Instant = Int where 0 <= it <= 1 << 62
+
+// A wake time minus its deadline. It's negative for a wakeup that came early.
+pub type Overshoot = Int where -(1 << 62) - max_nanos <= it <= 1 << 62
