@@ -1,0 +1,135 @@
+// Writes up a sweep.
+import unicode { Align }
+import ./lateness
+import ./results { ProbeResult }
+import ./units { Overshoot, no_slack }
+
+pub type Verdict = on_time | late | incomplete
+
+pub fn verdict(results: [ProbeResult]) -> Verdict {
+  // A sweep only passes if every probe was measured, and no wakeup was late.
+  claim (result is :on_time)
+    == (results.all(each => each.outcome is :measured(_))
+      and lateness.baseline_delay(results) is some(delay)
+      and results.all(each => lateness.late_wakeups(each, delay).is_empty()))
+
+  if results.any(each => each.outcome is not :measured(_)) { return :incomplete }
+  delay = lateness.baseline_delay(results) else return :incomplete
+  if results.any(each => not lateness.late_wakeups(each, delay).is_empty()) {
+    :late
+  } else {
+    :on_time
+  }
+}
+
+// By nearest rank, so it's always an overshoot that was really measured.
+fn percentile(sorted: [Overshoot], percent: Int) -> Overshoot {
+  require not sorted.is_empty(), 1 <= percent <= 100
+
+  sorted[(sorted.size * percent).ceil_div(100) - 1]
+}
+
+fn count_late(results: [ProbeResult], delay: Overshoot) -> Int {
+  results.sum(each => lateness.late_wakeups(each, delay).size)
+}
+
+// The columns with numbers come first, and are aligned to the right.
+fn section(title: Str, numbers: Str, words: Str, take rows: List<List<Text>>) -> Text {
+  rows.insert(0, "{numbers} {words}".words().map(word => copy word))
+  "\n{title}\n{unicode.format_table(rows, List.filled(numbers.words().count(), Align.right))}"
+}
+
+fn summary(results: [ProbeResult], baseline: Overshoot?) -> Text {
+  measured = results.count(each => each.outcome is :measured(_))
+  failed = results.count(each => each.outcome is :failed(_))
+  killed = results.count(each => each.outcome is :killed(_))
+  probes = "Probes: {measured} measured, {failed} failed, {killed} killed\n"
+
+  delay = baseline else return probes + """
+    Baseline delay: unknown, since no probe without slack was measured
+    Late wakeups: unknown
+
+    """
+
+  probes + """
+    Baseline delay: {delay} ns, the largest overshoot with no slack ({no_slack} ns)
+    Late wakeups: {count_late(results, delay)}
+
+    """
+}
+
+fn slack_row(slack: Int, group: [ProbeResult], baseline: Overshoot?) -> List<Text> {
+  overshoots = group.flat_map(each => lateness.overshoots(each)).sorted()
+  measured = group.count(each => each.outcome is :measured(_))
+  counts: List<Text> = ["{slack}", "{measured}/{group.size}", "{overshoots.size}"]
+  if overshoots.is_empty() { return counts + List<Text>.filled(5, "-") }
+
+  spread = [
+    overshoots[0],
+    percentile(overshoots, 50),
+    percentile(overshoots, 99),
+    percentile(overshoots, 100),
+  ]
+  late = baseline.map(delay => "{count_late(group, delay)}") else "-"
+  counts + spread.map(nanos => "{nanos}") + [late]
+}
+
+fn slack_section(results: [ProbeResult], baseline: Overshoot?) -> Text {
+  var rows = List<List<Text>>()
+  by_slack = results.sorted_by(each => each.probe.slack)
+  for group in by_slack.chunks_by(each => each.probe.slack) {
+    rows.push(slack_row(group[0].probe.slack, group, baseline))
+  }
+
+  section(
+    "Overshoot by slack",
+    "slack_ns probes wakeups min_ns median_ns p99_ns max_ns late",
+    "",
+    rows,
+  )
+}
+
+fn late_section(results: [ProbeResult], delay: Overshoot) -> Text {
+  var rows = List<List<Text>>()
+  for each in results {
+    probe = each.probe
+    overshoots = lateness.overshoots(each)
+    for at in lateness.late_wakeups(each, delay) {
+      excess = overshoots[at] - (probe.slack + delay)
+      numbers: [Int; 6] = [
+        probe.number,
+        probe.slack,
+        probe.interval,
+        at + 1,
+        overshoots[at],
+        excess,
+      ]
+      rows.push(numbers.map(number => "{number}"))
+    }
+  }
+
+  if rows.is_empty() { return "" }
+  section("Late wakeups", "probe slack_ns interval_ns wakeup overshoot_ns excess_ns", "", rows)
+}
+
+fn probe_row(each: ProbeResult) -> List<Text> {
+  probe = each.probe
+  outcome = match each.outcome {
+    :measured(_) => "measured"
+    :failed(reason) => "failed: {reason}"
+    :killed(timeout) => "killed: at its timeout of {timeout}"
+  }
+
+  pid = each.pid.map(pid => "{pid}") else "-"
+  ["{probe.number}", pid, "{probe.slack}", "{probe.interval}", outcome]
+}
+
+fn probe_section(results: [ProbeResult]) -> Text {
+  section("Probes", "probe pid slack_ns interval_ns", "outcome", results.map(probe_row))
+}
+
+pub fn render(results: [ProbeResult]) -> Text {
+  baseline = lateness.baseline_delay(results)
+  late = baseline.map(delay => late_section(results, delay)) else ""
+  summary(results, baseline) + slack_section(results, baseline) + late + probe_section(results)
+}

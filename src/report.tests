@@ -1,0 +1,107 @@
+import ./fakes { measured, unmeasured }
+
+test "a report with every kind of line" {
+  results = [
+    measured(1, 1, 1000, [40, 95, 70]),
+    measured(2, 500, 1000, [595, 596, 20]),
+    unmeasured(3, 60, :killed(5s)),
+    measured(4, 500, 2000, [9000]),
+    ProbeResult { ..unmeasured(5, 500, :failed("it couldn't be started")), pid: none },
+  ]
+
+  expect verdict(results) == :incomplete
+  expect render(results) == """
+    Probes: 3 measured, 1 failed, 1 killed
+    Baseline delay: 95 ns, the largest overshoot with no slack (1 ns)
+    Late wakeups: 2
+
+    Overshoot by slack
+    slack_ns  probes  wakeups  min_ns  median_ns  p99_ns  max_ns  late
+           1     1/1        3      40         70      95      95     0
+          60     0/1        0       -          -       -       -     -
+         500     2/3        4      20        595    9000    9000     2
+
+    Late wakeups
+    probe  slack_ns  interval_ns  wakeup  overshoot_ns  excess_ns
+        2       500         1000       2           596          1
+        4       500         2000       1          9000       8405
+
+    Probes
+    probe  pid  slack_ns  interval_ns  outcome
+        1  101         1         1000  measured
+        2  102       500         1000  measured
+        3  103        60         1000  killed: at its timeout of 5s
+        4  104       500         2000  measured
+        5    -       500         1000  failed: it couldn't be started
+
+    """
+}
+
+test "with no baseline, overshoots are shown and nothing is judged" {
+  results = [unmeasured(1, 1, :failed("two\nlines")), measured(2, 500, 1000, [9000])]
+  expect verdict(results) == :incomplete
+  expect render(results) == """
+    Probes: 1 measured, 1 failed, 0 killed
+    Baseline delay: unknown, since no probe without slack was measured
+    Late wakeups: unknown
+
+    Overshoot by slack
+    slack_ns  probes  wakeups  min_ns  median_ns  p99_ns  max_ns  late
+           1     0/1        0       -          -       -       -     -
+         500     1/1        1    9000       9000    9000    9000     -
+
+    Probes
+    probe  pid  slack_ns  interval_ns  outcome
+        1  101         1         1000  failed: two�lines
+        2  102       500         1000  measured
+
+    """
+}
+
+test "one nanosecond decides the verdict" {
+  baseline = measured(1, 1, 1000, [95])
+  expect verdict([baseline, measured(2, 500, 1000, [595])]) == :on_time
+  expect verdict([baseline, measured(2, 500, 1000, [596])]) == :late
+}
+
+test "percentiles go by nearest rank" {
+  overshoots = List.filled_by(200, at => Overshoot(at + 1))
+  expect [50, 99, 100].map(percent => percentile(overshoots, percent)) == [100, 198, 200]
+}
+
+// Small numbers, so that wakeups often land right at their limit.
+type Small = Int where 0 <= it <= 12
+type SmallSlack = Int where 1 <= it <= 3
+data Drawn { slack: SmallSlack, overshoots: List<Small> }
+
+// The first few words of each row of a section.
+fn rows_under(title: Str, report: Str, columns: Int) -> List<Text> {
+  body = report.cut_text("\n{title}\n").1 else return []
+  body.cut_text("\n\n").0.lines()[1..].map(line => line.words().list()[..columns].join(" "))
+}
+
+test "the printed lists match a plain reading of the spec" (drawn: List<Drawn>) {
+  var results = List<ProbeResult>(), probes = List<Text>(), late = List<Text>()
+  delay = drawn.filter(each => each.slack == 1).flat_map(each => each.overshoots).max()
+  for index, each in drawn {
+    number = index + 1
+    results.push(
+      if each.overshoots.is_empty() {
+        unmeasured(number, each.slack, :killed(1s))
+      } else {
+        measured(number, each.slack, 1000 * number, each.overshoots.map(nanos => Int(nanos)))
+      }
+    )
+
+    probes.push("{number}")
+    for at, nanos in each.overshoots {
+      if delay is some(known) and nanos > each.slack + known {
+        late.push("{number} {each.slack} {1000 * number} {at + 1} {nanos}")
+      }
+    }
+  }
+
+  report = render(results)
+  expect rows_under("Late wakeups", report, 5) == late
+  expect rows_under("Probes", report, 1) == probes
+}
