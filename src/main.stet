@@ -1,13 +1,35 @@
 import cli
 import io
+import system
+import ./plan
 import ./probe
+import ./report { Verdict }
+import ./sweep
 import ./units { Count, Interval }
 
 // Checks whether timer slack costs only the slack that is granted.
 type Command =
-  | probe(interval_ns: Interval, wakeups: Count)  // be one of a sweep's sleeping processes
+  | run(plan: cli.File)  // run the sweep that a JSON plan describes, and print its report
+  | probe(interval_ns: Interval, wakeups: Count)  // be one of the processes that `run` starts
 
 Command is cli.Cli
+
+table exit_code(verdict: Verdict) -> u8 {
+  :on_time    => 0
+  :late       => 1
+  :incomplete => 3
+}
+
+fn run_sweep(plan_file: Path) -> u8 {
+  source = io.read(plan_file) catch e { return io.report(2, "slack-sweep: {e}") }
+  probes = plan.parse(source) catch e { return io.report(2, "slack-sweep: bad plan: {e}") }
+  results = sweep.run(probes)
+  io.write_stdout(report.render(results)) catch e {
+    return io.report(4, "slack-sweep: the report was lost: {e}")
+  }
+
+  exit_code(report.verdict(results))
+}
 
 fn run_probe(interval: Interval, wakeups: Count) -> u8 {
   probe.run(interval, wakeups) catch e { return io.report(1, "slack-sweep: {e}") }
@@ -17,6 +39,7 @@ fn run_probe(interval: Interval, wakeups: Count) -> u8 {
 fn main() -> u8 {
   command = cli.read<Command>("slack-sweep") catch e { return cli.report(e) }
   match command {
+    :run(plan_file) => run_sweep(plan_file.path())
     :probe(interval, wakeups) => run_probe(interval, wakeups)
   }
 }

@@ -1,6 +1,116 @@
 // These tests run the real main on a simulated machine.
-import clock { Timer }
+import clock { FineClock, Timer }
+import unix { Process }
 import server/scenarios { CommandResult, run_command }
+import ./fakes { FakeEntries, default_slack }
+import ./slack { SlackEntry }
+
+// Tells the test which process is sleeping, which Timer doesn't.
+port Kernel {
+  // Returns how many nanoseconds after its deadline the process wakes.
+  sleep(pid: Int) -> Int
+}
+
+const scheduling_delay = 300
+
+// Each sleep uses all of its process's slack. With the `faulty` slack, it takes a nanosecond more.
+shared type FakeKernel { faulty: Int? = none }
+
+FakeKernel is Kernel {
+  fn sleep(self, pid: Int) -> Int {
+    slack = SlackEntry.slacks.get(pid) else default_slack
+    used = if slack == 1 { 0 } else { slack }
+    used + scheduling_delay + if @faulty == slack { 1 } else { 0 }
+  }
+}
+
+// One probe's time, which passes only while it sleeps.
+type ProbeClock { now: Int = 0 }
+
+ProbeClock is FineClock {
+  fn nanos(self) -> Int { @now }
+}
+
+ProbeClock is Timer {
+  forward sleep
+  fn block_core(edit self, time: Duration) {
+    @now += time.micros() * 1000 + Kernel.sleep(Process.pid())
+  }
+}
+
+with SlackEntry = FakeEntries {}, Kernel = FakeKernel {}
+
+fn probe_main(_program: Str) -> u8 {
+  with FineClock, Timer = ProbeClock {} { main() }
+}
+
+const plan_text = `{"slacks": ["2us", "1ms"], "intervals": ["1ms", "5ms"], "wakeups": 2}`
+
+// Runs a whole sweep, with a process for each probe.
+fn with_sweep(check: fn(CommandResult)) {
+  files: List<(Str, [u8])> = [("plan.json", plan_text)]
+  scenarios.run(main, autostart: false, files: files, other_programs: probe_main, () => {
+    check(run_command("run plan.json"))
+  })
+}
+
+test "each probe's slack is written and read back before it first sleeps" with scenarios {
+  with_sweep(ran => {
+    expect ran.exit_code == 0 and ran.stderr == ""
+    expect Kernel.sleep.calls.size == 12
+    expect before Kernel.sleep(pid) {
+      any SlackEntry.write(written, slack) returned :done {
+        written == pid and SlackEntry.read(pid) returned :holds(slack)
+      }
+    }
+  })
+}
+
+test "a kernel that takes a nanosecond too much is caught" with scenarios {
+  Kernel.faulty = 2000
+  with_sweep(ran => {
+    expect ran.exit_code == 1
+    expect ran.stdout.starts_with("""
+      Probes: 6 measured, 0 failed, 0 killed
+      Baseline delay: 300 ns, the largest overshoot with no slack (1 ns)
+      Late wakeups: 4
+
+      Overshoot by slack
+      slack_ns  probes  wakeups   min_ns  median_ns   p99_ns   max_ns  late
+             1     2/2        4      300        300      300      300     0
+          2000     2/2        4     2301       2301     2301     2301     4
+       1000000     2/2        4  1000300    1000300  1000300  1000300     0
+
+      Late wakeups
+      probe  slack_ns  interval_ns  wakeup  overshoot_ns  excess_ns
+          2      2000      1000000       1          2301          1
+          2      2000      1000000       2          2301          1
+          5      2000      5000000       1          2301          1
+          5      2000      5000000       2          2301          1
+
+      """)
+  })
+}
+
+test "a probe whose slack is ignored is reported, and never sleeps" with scenarios {
+  SlackEntry.ignored = [2000]
+  with_sweep(ran => {
+    expect ran.exit_code == 3
+    expect ran.stdout.count("failed: its slack read back as 50000 ns") == 2
+    expect ran.stderr.count("warn: a probe won't be measured") == 2
+    expect Kernel.sleep.calls.size == 8
+    expect before Kernel.sleep(pid) { SlackEntry.write(pid, 2000) never called }
+  })
+}
+
+test "a plan that's missing or wrong launches nothing" with scenarios {
+  scenarios.run(main, autostart: false, files: [("plan.json", `{"slacks": []}`)], () => {
+    expect run_command("run x")
+      == CommandResult { exit_code: 2, stderr: "slack-sweep: \"x\": no such file or folder\n" }
+    expect run_command("run plan.json")
+      == CommandResult { exit_code: 2, stderr: "slack-sweep: bad plan: \"intervals\": is needed\n" }
+  })
+}
 
 test "a released probe sleeps for its interval, and reports each wakeup" with scenarios {
   scenarios.run(main, autostart: false, () => {
