@@ -2,18 +2,24 @@
 //
 //   probe:   ready
 //   runner:  go             once the probe's slack is in place
-//   probe:   BEGAN WOKE     a line for each sleep, all sent after the last one
+//   probe:   done           after its last sleep
+//   runner:                 closes the probe's input, once every probe is done
+//   probe:   BEGAN WOKE     a line for each sleep
 import clock { FineClock, Timer }
 import error
 import io
+import system
 import ./units { Count, Instant, Interval }
 
 pub const ready_line = "ready\n"
 pub const go_line = "go\n"
+pub const done_line = "done\n"
 
 pub data Sleep { began: Instant, woke: Instant }
 
-fn is_released() -> Bool { io.read_stdin() == go_line.bytes }
+fn is_released() -> Bool {
+  io.read_stdin_line(system.no_limit) is some(line) and line == go_line.trim().bytes
+}
 
 fn timed_sleep(interval: Interval) -> Sleep {
   duration = interval / 1000 * 1us
@@ -34,6 +40,8 @@ pub fn run(interval: Interval, wakeups: Count) {
   var sleeps = List<Sleep>()
   for _ in 0..wakeups { sleeps.push(timed_sleep(interval)) }
 
+  io.write_stdout(done_line)
+  _ = io.read_stdin()
   io.with_stdout(add => {
     for sleep in sleeps { add("{sleep.began} {sleep.woke}\n") }
   })
@@ -46,7 +54,7 @@ fn parse_sleep(line: [u8]) -> Sleep? {
 
 // Reads all that a probe printed. Returns none unless it's a whole report of that many wakeups.
 pub fn parse_report(output: [u8], wakeups: Count) -> List<Sleep>? {
-  lines = try (try output.strip_prefix(ready_line)).strip_suffix("\n")
+  lines = try (try output.strip_prefix(ready_line + done_line)).strip_suffix("\n")
   var sleeps = List<Sleep>()
   for line in lines.split('\n') { sleeps.push(try parse_sleep(line)) }
 

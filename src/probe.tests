@@ -1,22 +1,23 @@
 test "a report is read to the nanosecond" {
-  expect parse_report("ready\n5 1006\n1010 2013\n", 2)
+  expect parse_report("ready\ndone\n5 1006\n1010 2013\n", 2)
     == [Sleep { began: 5, woke: 1006 }, Sleep { began: 1010, woke: 2013 }]
 }
 
 test "a report that's cut short anywhere is refused" {
-  whole = "ready\n5 1006\n1010 2013\n"
+  whole = "ready\ndone\n5 1006\n1010 2013\n"
   expect parse_report(whole[..each(0..whole.size)], 2) is none
 }
 
 test "a damaged report is refused" {
   output = each(
     "5 1006\n",
-    "ready\n5\n",
-    "ready\n5 soon\n",
-    "ready\n-5 1006\n",
-    "ready\n5 1006 7\n",
-    "ready\n5 9223372036854775807\n",
-    "ready\n5 1006\n1010 2013\n",
+    "ready\n5 1006\n",
+    "ready\ndone\n5\n",
+    "ready\ndone\n5 soon\n",
+    "ready\ndone\n-5 1006\n",
+    "ready\ndone\n5 1006 7\n",
+    "ready\ndone\n5 9223372036854775807\n",
+    "ready\ndone\n5 1006\n1010 2013\n",
   )
 
   expect parse_report(output, 1) is none

@@ -1,5 +1,5 @@
-// Runs the probes. None sleeps until all of them have started and been given their slack, so that
-// the cost of starting processes isn't measured as delay.
+// Runs the probes in step: all of them start, then all sleep, and then all report. Starting and
+// ending a process takes far longer than a wakeup, and would otherwise be measured as delay.
 import children { Children }
 import exec
 import logging
@@ -8,10 +8,10 @@ import ./probe as protocol
 import ./results { Outcome, ProbeResult }
 import ./slack
 
-// How long the probes have to say that they're ready, once the last has been launched.
-const startup_timeout = 10s
+// How long a probe has to say that it's ready, once the last one has been launched.
+const handshake_timeout = 10s
 
-type Stage = starting | refused(slack.Refusal) | released
+type Stage = starting | refused(slack.Refusal) | sleeping | reporting
 
 // A probe's process. Its position in the sweep's list is its key among the children.
 type Launched {
@@ -23,12 +23,24 @@ type Launched {
   status: exec.ExitStatus? = none,
 }
 
-fn Launched.is_ready(self) -> Bool {
-  @stage is :starting and @status is none and @output == protocol.ready_line.bytes
+// Whether it has finished its stage, and is waiting for the runner.
+fn Launched.is_waiting(self) -> Bool {
+  @status is none and match @stage {
+    :starting => @output == protocol.ready_line.bytes
+    :sleeping => @output.strip_prefix(protocol.ready_line) == protocol.done_line.bytes
+    :refused(_) | :reporting => false
+  }
 }
 
-fn Launched.is_starting(self) -> Bool {
-  @status is none and @output.size < protocol.ready_line.size
+fn Launched.is_busy(self) -> Bool { @status is none and not @is_waiting() }
+
+// How long it may take over its stage.
+fn Launched.timeout(self) -> Duration {
+  match @stage {
+    :starting | :refused(_) => handshake_timeout
+    :sleeping => @probe.timeout
+    :reporting => @probe.timeout + handshake_timeout  // A longer run has a longer report.
+  }
 }
 
 fn launch(edit running: Children<Int>, key: Int, probe: Probe) -> Launched {
@@ -49,13 +61,19 @@ fn collect(edit running: Children<Int>, edit launched: [Launched]) {
         launched[key].output.append(bytes)
 
         // The time that it spends waiting for slower probes doesn't count against it.
-        if launched[key].is_ready() { running.set_time_limit(key, forever) }
+        if launched[key].is_waiting() { running.set_time_limit(key, forever) }
       }
       :error(key, bytes) => launched[key].errors.append(bytes)
       :exited(key, ended) => launched[key].status = ended.status
       :writable(_) => {}
     }
   }
+}
+
+// Returns once each probe has finished its stage, ended or been killed at its timeout.
+fn finish_stage(edit running: Children<Int>, edit launched: [Launched]) {
+  for key, each in launched { running.set_time_limit(key, each.timeout()) }
+  while launched.any(each => each.is_busy()) { collect(edit running, edit launched) }
 }
 
 // The line that releases a probe is only queued here. The next wait sends them all together.
@@ -75,8 +93,12 @@ fn Launched.release(edit self, edit running: Children<Int>, key: Int) {
 
   // If the probe has died, this goes nowhere, and its exit status tells why.
   _ = running.send(key, protocol.go_line)
+  @stage = :sleeping
+}
+
+fn Launched.ask_for_report(edit self, edit running: Children<Int>, key: Int) {
   running.close(key)
-  @stage = :released
+  @stage = :reporting
 }
 
 fn describe_end(status: exec.ExitStatus) -> Text {
@@ -94,38 +116,35 @@ fn Launched.outcome(self) -> Outcome {
   if @stage is :refused(refusal) { return :failed(refusal.describe()) }
 
   status = @status else panic("every probe has ended")
-  if status is :timed_out {
-    return :killed(if @stage is :released { @probe.timeout } else { startup_timeout })
-  }
+  if status is :timed_out { return :killed(@timeout()) }
 
-  if @stage is :released and status is :exited(0) {
+  if @stage is :reporting and status is :exited(0) {
     if protocol.parse_report(@output, @probe.wakeups) is some(sleeps) { return :measured(sleeps) }
   }
 
+  ending = describe_end(status)
   complaint = @errors.trim().utf8_lossy()
-  :failed(
-    if complaint.is_empty() { describe_end(status) } else { "{describe_end(status)}: {complaint}" }
-  )
+  :failed(if complaint.is_empty() { ending } else { "{ending}: {complaint}" })
 }
 
 pub fn run(probes: [Probe]) -> List<ProbeResult> {
   var running = Children<Int>.new(max_queued_bytes: protocol.go_line.size)
   var launched = List<Launched>()
   for key, probe in probes { launched.push(launch(edit running, key, probe)) }
-
-  for key in 0..launched.size { running.set_time_limit(key, startup_timeout) }
-  while launched.any(each => each.is_starting()) { collect(edit running, edit launched) }
+  finish_stage(edit running, edit launched)
 
   // Nothing waits for a child in this loop, so no pid can be freed and given to another process.
   for key in 0..launched.size {
-    if launched[key].is_ready() { launched[key].release(edit running, key) }
+    if launched[key].is_waiting() { launched[key].release(edit running, key) }
   }
 
-  for key, each in launched {
-    if each.stage is :released { running.set_time_limit(key, each.probe.timeout) }
+  finish_stage(edit running, edit launched)
+
+  for key in 0..launched.size {
+    if launched[key].is_waiting() { launched[key].ask_for_report(edit running, key) }
   }
 
-  while not running.is_empty() { collect(edit running, edit launched) }
+  finish_stage(edit running, edit launched)
 
   launched.map(each => ProbeResult { probe: each.probe, pid: each.pid, outcome: each.outcome() })
 }

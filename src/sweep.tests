@@ -9,33 +9,36 @@ import ./slack { SlackEntry }
 with Exec, Scripts = FakeExec.new(), Net = FakeStreams.new()
 with SlackEntry = FakeEntries {}, Log = FakeLog.new()
 
-table Behavior | slack: Int {
-  works        | 10
-  starts_late  | 11
-  denied       | 12
-  ignored      | 13
-  unreadable   | 14
-  cannot_start | 15
-  dies_early   | 16
-  never_ready  | 17
-  hangs        | 18
-  stops_short  | 19
-  exits_badly  | 20
+table Behavior  | slack: Int {
+  works         | 10
+  starts_late   | 11
+  denied        | 12
+  ignored       | 13
+  unreadable    | 14
+  cannot_start  | 15
+  dies_early    | 16
+  never_ready   | 17
+  hangs         | 18
+  stops_short   | 19
+  never_reports | 21
+  exits_badly   | 20
 }
 
 fn Behavior.script(self) -> Script {
   released: List<ScriptStep> = [:stdout("rea"), :sleep(1ms), :stdout("dy\n"), :read_until("go\n")]
-  report: List<ScriptStep> = [:sleep(1s), :stdout("100 15"), :sleep(1ms), :stdout("00\n")]
+  report: List<ScriptStep> = [:stdout("100 15"), :sleep(1ms), :stdout("00\n")]
+  sleeps: List<ScriptStep> = [:sleep(1s), :stdout("done\n"), :read_to_end]
   delay: List<ScriptStep> = [:sleep(9s)]
   match self {
-    :works | :denied | :ignored | :unreadable => Script { steps: released + report }
-    :starts_late => Script { steps: delay + released + report }
+    :works | :denied | :ignored | :unreadable => Script { steps: released + sleeps + report }
+    :starts_late => Script { steps: delay + released + sleeps + report }
     :cannot_start => Script { runnable: false }
     :dies_early => Script { steps: [:stderr("out of memory\n")], code: 102 }
     :never_ready => Script { steps: [:sleep(1h)] }
-    :hangs => Script { steps: released + delay + report, ignores_signals: true }
-    :stops_short => Script { steps: released }
-    :exits_badly => Script { steps: released + report, code: 1 }
+    :hangs => Script { steps: released + delay + sleeps + report, ignores_signals: true }
+    :never_reports => Script { steps: released + sleeps + [:sleep(1h)] }
+    :stops_short => Script { steps: released + sleeps }
+    :exits_badly => Script { steps: released + sleeps + report, code: 1 }
   }
 }
 
@@ -49,6 +52,7 @@ fn Behavior.expected(self) -> Outcome {
     :dies_early => :failed("it exited with code 102: out of memory")
     :never_ready => :killed(10s)
     :hangs => :killed(2s)
+    :never_reports => :killed(12s)
     :stops_short => :failed("it didn't report its wakeups in full")
     :exits_badly => :failed("it exited with code 1")
   }
@@ -78,9 +82,16 @@ test "each probe gets its own outcome, whatever the others do" (behaviors: List<
   expect results.map(result => result.outcome) == behaviors.map(behavior => behavior.expected())
 }
 
-test "a probe that never gets ready doesn't take the others down with it" {
-  expect run(prepare([:works, :never_ready])).map(result => result.outcome)
-    == [Behavior.works.expected(), :killed(10s)]
+test "a probe that gets stuck doesn't take down those that wait for it" {
+  stuck = each(Behavior.never_ready, Behavior.hangs, Behavior.never_reports)
+  expect run(prepare([:works, stuck])).map(result => result.outcome)
+    == [Behavior.works.expected(), stuck.expected()]
+}
+
+test "no probe is asked for its report while another is still sleeping" {
+  _ = run(prepare([:works, :hangs]))
+  expect Scripts.shut called
+  expect before Scripts.shut(_, _) { Exec.signal called }  // which kills the one that hangs
 }
 
 test "the probes sleep at the same time" {

@@ -3,5 +3,5 @@
 set -eu
 
 echo go | "$PROGRAM" probe 2000000 5 > out
-[ "$(head -n 1 out)" = ready ]
-[ "$(awk 'NR > 1 && $2 - $1 >= 2000000' out | wc -l)" = 5 ]
+[ "$(head -n 2 out | paste -s -d ' ')" = 'ready done' ]
+[ "$(awk 'NR > 2 && $2 - $1 >= 2000000' out | wc -l)" = 5 ]
