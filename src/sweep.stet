@@ -52,10 +52,22 @@ fn launch(edit running: Children<Int>, key: Int, probe: Probe) -> Launched {
   Launched { probe, pid }
 }
 
+spec fn only_news_differs(earlier: [Launched], later: [Launched]) -> Bool {
+  earlier.size == later.size and every at in 0..later.size {
+    later[at].probe == earlier[at].probe
+      and later[at].pid == earlier[at].pid
+      and later[at].stage == earlier[at].stage
+  }
+}
+
 // Waits for news from any probe, and notes it.
 fn collect(edit running: Children<Int>, edit launched: [Launched]) {
+  claim only_news_differs(old launched, launched)
+
   running.wait()
   while running.next() is some(event) {
+    invariant only_news_differs(old launched, launched)
+
     match take event {
       :output(key, bytes) => {
         launched[key].output.append(bytes)
@@ -72,12 +84,24 @@ fn collect(edit running: Children<Int>, edit launched: [Launched]) {
 
 // Returns once each probe has finished its stage, ended or been killed at its timeout.
 fn finish_stage(edit running: Children<Int>, edit launched: [Launched]) {
+  claim only_news_differs(old launched, launched)
+
   for key, each in launched { running.set_time_limit(key, each.timeout()) }
-  while launched.any(each => each.is_busy()) { collect(edit running, edit launched) }
+  while launched.any(each => each.is_busy()) {
+    invariant only_news_differs(old launched, launched)
+
+    collect(edit running, edit launched)
+  }
 }
 
 // The line that releases a probe is only queued here. The next wait sends them all together.
 fn Launched.release(edit self, edit running: Children<Int>, key: Int) {
+  // A probe is only told to go once its own process has been granted its own slack.
+  claim before Children.send(_, _, _) { was_granted(old @pid, old @probe.slack) }
+
+  claim (@stage is :sleeping) == (slack.grant returned _)
+  claim @stage is :sleeping | :refused(_)
+
   pid = @pid else panic("a probe that is ready has started")
   slack.grant(pid, @probe.slack) catch refusal {
     logging.warn("a probe won't be measured", [
@@ -113,6 +137,9 @@ fn describe_end(status: exec.ExitStatus) -> Text {
 }
 
 fn Launched.outcome(self) -> Outcome {
+  claim if @stage is :refused(_) { result is :failed(_) }
+  claim if result is :measured(sleeps) { @stage is :reporting and sleeps.size == @probe.wakeups }
+
   if @stage is :refused(refusal) { return :failed(refusal.describe()) }
 
   status = @status else panic("every probe has ended")
@@ -127,21 +154,56 @@ fn Launched.outcome(self) -> Outcome {
   :failed(if complaint.is_empty() { ending } else { "{ending}: {complaint}" })
 }
 
+// These are the plan's probes, and only those that were granted their slack have been released.
+spec fn is_in_order(launched: [Launched], probes: [Probe]) -> Bool {
+  launched.size == probes.size and every at in 0..launched.size {
+    launched[at].probe == probes[at]
+      and (launched[at].stage is :starting | :refused(_)
+        or was_granted(launched[at].pid, probes[at].slack))
+  }
+}
+
+spec fn was_granted(pid: Int?, nanos: Int) -> Bool {
+  any slack.grant(target, granted) returned _ { target == pid and granted == nanos }
+}
+
 pub fn run(probes: [Probe]) -> List<ProbeResult> {
+  // Each probe has one result, in the plan's order.
+  claim result.size == probes.size
+  claim every at in 0..probes.size { result[at].probe == probes[at] }
+
+  // A probe whose slack wasn't granted is never measured.
+  claim every each in result {
+    each.outcome is not :measured(_) or was_granted(each.pid, each.probe.slack)
+  }
+
+  claim never uses Children.send except [Launched.release]
+
   var running = Children<Int>.new(max_queued_bytes: protocol.go_line.size)
   var launched = List<Launched>()
-  for key, probe in probes { launched.push(launch(edit running, key, probe)) }
+  for key, probe in probes {
+    invariant is_in_order(launched, probes[..key])
+
+    launched.push(launch(edit running, key, probe))
+  }
+
   finish_stage(edit running, edit launched)
 
   // Nothing waits for a child in this loop, so no pid can be freed and given to another process.
   for key in 0..launched.size {
+    invariant is_in_order(launched, probes)
+
     if launched[key].is_waiting() { launched[key].release(edit running, key) }
   }
 
   finish_stage(edit running, edit launched)
 
   for key in 0..launched.size {
-    if launched[key].is_waiting() { launched[key].ask_for_report(edit running, key) }
+    invariant is_in_order(launched, probes)
+
+    if launched[key].stage is :sleeping and launched[key].is_waiting() {
+      launched[key].ask_for_report(edit running, key)
+    }
   }
 
   finish_stage(edit running, edit launched)
