@@ -167,6 +167,24 @@ spec fn was_granted(pid: Int?, nanos: Int) -> Bool {
   any slack.grant(target, granted) returned _ { target == pid and granted == nanos }
 }
 
+fn launch_all(edit running: Children<Int>, probes: [Probe]) -> List<Launched> {
+  claim is_in_order(result, probes)
+
+  // A plan may use up every descriptor. Holding two back until this returns leaves some for /proc,
+  // so that the probes that did start can still be measured.
+  _spare = Exec.pipe()
+
+  var launched = List<Launched>()
+  for key, probe in probes {
+    invariant is_in_order(launched, probes[..key])
+
+    launched.push(launch(edit running, key, probe))
+  }
+
+  finish_stage(edit running, edit launched)
+  launched
+}
+
 pub fn run(probes: [Probe]) -> List<ProbeResult> {
   // Each probe has one result, in the plan's order.
   claim result.size == probes.size
@@ -180,14 +198,7 @@ pub fn run(probes: [Probe]) -> List<ProbeResult> {
   claim never uses Children.send except [Launched.release]
 
   var running = Children<Int>.new(max_queued_bytes: protocol.go_line.size)
-  var launched = List<Launched>()
-  for key, probe in probes {
-    invariant is_in_order(launched, probes[..key])
-
-    launched.push(launch(edit running, key, probe))
-  }
-
-  finish_stage(edit running, edit launched)
+  var launched = launch_all(edit running, probes)
 
   // Nothing waits for a child in this loop, so no pid can be freed and given to another process.
   for key in 0..launched.size {
