@@ -37,9 +37,11 @@ TooManyProbes is Shown {
   fn text(self) -> LogLine { "it calls for more processes than Linux can run" }
 }
 
-// Twice as long as the probe would take if every wakeup used all of its slack, and then some.
+// Twice as long as the probe would take if every wakeup used all of its slack and was delayed by a
+// millisecond, and then some.
 fn default_timeout(slack: Slack, interval: Interval, wakeups: Count) -> Duration {
-  (interval + slack).ceil_div(1000) * 1us * wakeups * 2 + 10s
+  longest_sleep = (interval + slack).ceil_div(1000) * 1us + 1ms
+  longest_sleep * wakeups * 2 + 10s
 }
 
 // The baseline is always among them, and a planned slack of 0 is another name for it.

@@ -35,7 +35,13 @@ test "repeats take turns, and are numbered in order" {
 }
 
 test "the default timeout leaves room for every sleep and its slack" {
-  expect parse(`{"slacks": ["1s"], "intervals": ["2s"]}`)[1].timeout == 610s
+  expect parse(`{"slacks": ["1s"], "intervals": ["2s"]}`)[1].timeout == 610.2s
+}
+
+test "the default timeout leaves room for delays that are far longer than the interval" {
+  wakeups = 10_000_000
+  probes = parse(`{"slacks": [], "intervals": ["1us"], "wakeups": 10000000}`)
+  expect probes[0].timeout > 1ms * wakeups
 }
 
 test "the longest plan doesn't overflow its timeout" {
