@@ -12,3 +12,16 @@
 4. A wakeup is flagged exactly when its overshoot exceeds its granted slack plus the baseline delay.
 5. The baseline delay comes only from probes that were granted no slack.
 6. Every probe that was launched appears once in the report, as measured, failed or killed at its timeout.
+
+## Other rules
+- Each sleep's deadline is the monotonic clock just before it, plus the interval. So one late wakeup doesn't make the next one late.
+- No probe sleeps until all have started and been given their slack, and none reports or exits by itself until all have finished sleeping.
+- A probe is killed if it isn't ready 10 s after the last one was launched, or takes 10 s more than its timeout to send its report. Time spent waiting for other probes doesn't count.
+- A probe is measured in full or not at all. The wakeups of one that failed or was killed aren't used.
+- A slack that reads back as any other value counts as not set. That happens to every probe if the runner has a real-time scheduling policy.
+- A probe whose slack couldn't be set or read back is also logged on standard error.
+- Each probe takes three of the runner's descriptors. Those that don't fit are reported as failed, and the rest are still measured.
+- A planned slack of 0 or 1 ns is the baseline, and a value that's listed twice counts once.
+- A plan is refused if it has an unknown name, a slack or an interval of over 10^18 ns (31 years), a timeout under 1 ms, or more probes than Linux has pids.
+- Medians and percentiles go by nearest rank. A late wakeup's `excess_ns` is its overshoot minus its slack and the baseline delay.
+- If the runner is interrupted, its probes are killed and there's no report.
