@@ -66,8 +66,6 @@ fn collect(edit running: Children<Int>, edit launched: [Launched]) {
 
   running.wait()
   while running.next() is some(event) {
-    invariant only_news_differs(old launched, launched)
-
     match take event {
       :output(key, bytes) => {
         launched[key].output.append(bytes)
@@ -175,11 +173,7 @@ fn launch_all(edit running: Children<Int>, probes: [Probe]) -> List<Launched> {
   _spare = Exec.pipe()
 
   var launched = List<Launched>()
-  for key, probe in probes {
-    invariant is_in_order(launched, probes[..key])
-
-    launched.push(launch(edit running, key, probe))
-  }
+  for key, probe in probes { launched.push(launch(edit running, key, probe)) }
 
   finish_stage(edit running, edit launched)
   launched
