@@ -152,12 +152,16 @@ fn Launched.outcome(self) -> Outcome {
   :failed(if complaint.is_empty() { ending } else { "{ending}: {complaint}" })
 }
 
-// These are the plan's probes, and only those that were granted their slack have been released.
-spec fn is_in_order(launched: [Launched], probes: [Probe]) -> Bool {
-  launched.size == probes.size and every at in 0..launched.size {
-    launched[at].probe == probes[at]
-      and (launched[at].stage is :starting | :refused(_)
-        or was_granted(launched[at].pid, probes[at].slack))
+spec fn is_released(each: Launched) -> Bool { each.stage is :sleeping | :reporting }
+
+// These are the same probes, and any that has been released meanwhile was granted its slack.
+spec fn only_granted_advance(earlier: [Launched], later: [Launched]) -> Bool {
+  earlier.size == later.size and every at in 0..later.size {
+    later[at].probe == earlier[at].probe
+      and later[at].pid == earlier[at].pid
+      and (is_released(earlier[at])
+        or not is_released(later[at])
+        or was_granted(later[at].pid, later[at].probe.slack))
   }
 }
 
@@ -166,7 +170,10 @@ spec fn was_granted(pid: Int?, nanos: Int) -> Bool {
 }
 
 fn launch_all(edit running: Children<Int>, probes: [Probe]) -> List<Launched> {
-  claim is_in_order(result, probes)
+  claim result.size == probes.size
+  claim every at in 0..probes.size {
+    result[at].probe == probes[at] and not is_released(result[at])
+  }
 
   // A plan may use up every descriptor. Holding two back until this returns leaves some for /proc,
   // so that the probes that did start can still be measured.
@@ -177,6 +184,44 @@ fn launch_all(edit running: Children<Int>, probes: [Probe]) -> List<Launched> {
 
   finish_stage(edit running, edit launched)
   launched
+}
+
+fn release_all(edit running: Children<Int>, edit launched: [Launched]) {
+  claim only_granted_advance(old launched, launched)
+
+  // Nothing waits for a child in this loop, so no pid can be freed and given to another process.
+  for key in 0..launched.size {
+    invariant only_granted_advance(old launched, launched)
+
+    if launched[key].is_waiting() { launched[key].release(edit running, key) }
+  }
+
+  finish_stage(edit running, edit launched)
+}
+
+fn gather_reports(edit running: Children<Int>, edit launched: [Launched]) {
+  claim only_granted_advance(old launched, launched)
+
+  for key in 0..launched.size {
+    invariant only_granted_advance(old launched, launched)
+
+    if launched[key].stage is :sleeping and launched[key].is_waiting() {
+      launched[key].ask_for_report(edit running, key)
+    }
+  }
+
+  finish_stage(edit running, edit launched)
+}
+
+fn results_of(launched: [Launched]) -> List<ProbeResult> {
+  claim result.size == launched.size
+  claim every at in 0..launched.size {
+    result[at].probe == launched[at].probe
+      and result[at].pid == launched[at].pid
+      and (result[at].outcome is not :measured(_) or is_released(launched[at]))
+  }
+
+  launched.map(each => ProbeResult { probe: each.probe, pid: each.pid, outcome: each.outcome() })
 }
 
 pub fn run(probes: [Probe]) -> List<ProbeResult> {
@@ -193,25 +238,11 @@ pub fn run(probes: [Probe]) -> List<ProbeResult> {
 
   var running = Children<Int>.new(max_queued_bytes: protocol.go_line.size)
   var launched = launch_all(edit running, probes)
-
-  // Nothing waits for a child in this loop, so no pid can be freed and given to another process.
-  for key in 0..launched.size {
-    invariant is_in_order(launched, probes)
-
-    if launched[key].is_waiting() { launched[key].release(edit running, key) }
+  release_all(edit running, edit launched)
+  gather_reports(edit running, edit launched)
+  prove every each in launched {
+    not is_released(each) or was_granted(each.pid, each.probe.slack)
   }
 
-  finish_stage(edit running, edit launched)
-
-  for key in 0..launched.size {
-    invariant is_in_order(launched, probes)
-
-    if launched[key].stage is :sleeping and launched[key].is_waiting() {
-      launched[key].ask_for_report(edit running, key)
-    }
-  }
-
-  finish_stage(edit running, edit launched)
-
-  launched.map(each => ProbeResult { probe: each.probe, pid: each.pid, outcome: each.outcome() })
+  results_of(launched)
 }
