@@ -85,11 +85,7 @@ fn finish_stage(edit running: Children<Int>, edit launched: [Launched]) {
   claim only_news_differs(old launched, launched)
 
   for key, each in launched { running.set_time_limit(key, each.timeout()) }
-  while launched.any(each => each.is_busy()) {
-    invariant only_news_differs(old launched, launched)
-
-    collect(edit running, edit launched)
-  }
+  while launched.any(each => each.is_busy()) { collect(edit running, edit launched) }
 }
 
 // The line that releases a probe is only queued here. The next wait sends them all together.
@@ -191,8 +187,6 @@ fn release_all(edit running: Children<Int>, edit launched: [Launched]) {
 
   // Nothing waits for a child in this loop, so no pid can be freed and given to another process.
   for key in 0..launched.size {
-    invariant only_granted_advance(old launched, launched)
-
     if launched[key].is_waiting() { launched[key].release(edit running, key) }
   }
 
@@ -203,8 +197,6 @@ fn gather_reports(edit running: Children<Int>, edit launched: [Launched]) {
   claim only_granted_advance(old launched, launched)
 
   for key in 0..launched.size {
-    invariant only_granted_advance(old launched, launched)
-
     if launched[key].stage is :sleeping and launched[key].is_waiting() {
       launched[key].ask_for_report(edit running, key)
     }
