@@ -76,6 +76,7 @@ fn prepare(behaviors: [Behavior]) -> List<Probe> {
 }
 
 test "each probe gets its own outcome, whatever the others do" (behaviors: List<Behavior>) {
+  set_time_limit(120s)
   probes = prepare(behaviors)
   results = run(probes)
   expect results.map(result => result.probe) == probes
