@@ -3,7 +3,9 @@ import io
 import system
 import ./plan
 import ./probe
+import ./proc_file { ProcFile }
 import ./report { Verdict }
+import ./slack { SlackEntry }
 import ./sweep
 import ./units { Count, Interval }
 
@@ -13,6 +15,10 @@ type Command =
   | probe(interval_ns: Interval, wakeups: Count)  // be one of the processes that `run` starts
 
 Command is cli.Cli
+
+// Only a sweep writes a slack, so its claims about those writes hold for the whole program.
+claim never uses SlackEntry.write except [sweep.run]
+claim never uses ProcFile except [SlackEntry.write]
 
 table exit_code(verdict: Verdict) -> u8 {
   :on_time    => 0

@@ -4,6 +4,7 @@ import unix { Process }
 import server/scenarios { CommandResult, run_command }
 import ./fakes { FakeEntries, default_slack }
 import ./slack { SlackEntry }
+import ./units { Slack }
 
 // Tells the test which process is sleeping, which Timer doesn't.
 port Kernel {
@@ -47,15 +48,15 @@ fn probe_main(_program: Str) -> u8 {
 const plan_text = `{"slacks": ["2us", "1ms"], "intervals": ["1ms", "5ms"], "wakeups": 2}`
 
 // Runs a whole sweep, with a process for each probe.
-fn with_sweep(check: fn(CommandResult)) {
-  files: List<(Str, [u8])> = [("plan.json", plan_text)]
+fn with_sweep(source: Str, check: fn(CommandResult)) {
+  files: List<(Str, [u8])> = [("plan.json", source)]
   scenarios.run(main, autostart: false, files: files, other_programs: probe_main, () => {
     check(run_command("run plan.json"))
   })
 }
 
 test "each probe's slack is written and read back before it first sleeps" with scenarios {
-  with_sweep(ran => {
+  with_sweep(plan_text, ran => {
     expect ran.exit_code == 0 and ran.stderr == ""
     expect Kernel.sleep.calls.size == 12
     expect before Kernel.sleep(pid) {
@@ -66,9 +67,28 @@ test "each probe's slack is written and read back before it first sleeps" with s
   })
 }
 
+// The fake kernel's overshoots tell which slack was in place during each sleep.
+fn check_slack_stays(planned: Slack) {
+  with_sweep("\{\"slacks\": [\"{planned}ns\"], \"intervals\": [\"1ms\"], \"wakeups\": 3}", ran => {
+    expect ran.exit_code == 0
+    overshoots = Kernel.sleep.calls.filter_map(call => call.result).sorted()
+    baseline = List.filled(3, scheduling_delay)
+    others = if planned == 1 { [] } else { List.filled(3, planned + scheduling_delay) }
+    expect overshoots == baseline + others
+  })
+}
+
+test "a slack stays in place for every sleep" (planned: Slack) with scenarios {
+  check_slack_stays(planned)
+}
+
+test "a large slack stays in place too" with scenarios {
+  check_slack_stays(each(10_000_000, 3_000_000_000, units.max_nanos))
+}
+
 test "a kernel that takes a nanosecond too much is caught" with scenarios {
   Kernel.faulty = 2000
-  with_sweep(ran => {
+  with_sweep(plan_text, ran => {
     expect ran.exit_code == 1
     expect ran.stdout.starts_with("""
       Probes: 6 measured, 0 failed, 0 killed
@@ -94,7 +114,7 @@ test "a kernel that takes a nanosecond too much is caught" with scenarios {
 
 test "a probe whose slack is ignored is reported, and never sleeps" with scenarios {
   SlackEntry.ignored = [2000]
-  with_sweep(ran => {
+  with_sweep(plan_text, ran => {
     expect ran.exit_code == 3
     expect ran.stdout.count("failed: its slack read back as 50000 ns") == 2
     expect ran.stderr.count("warn: a probe won't be measured") == 2

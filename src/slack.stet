@@ -15,6 +15,9 @@ default SlackEntry = Procfs {}
 
 pub Procfs is SlackEntry {
   fn write(self, pid: Int, nanos: Slack) -> SlackEntry.write {
+    claim before ProcFile.write_timer_slack(target, written) { target == pid and written == nanos }
+    claim (result is :done) == (ProcFile.write_timer_slack returned _)
+
     ProcFile.write_timer_slack(pid, nanos) catch e { return :failed(e.message) }
     :done
   }

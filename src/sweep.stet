@@ -6,7 +6,7 @@ import logging
 import ./plan { Probe }
 import ./probe as protocol
 import ./results { Outcome, ProbeResult }
-import ./slack
+import ./slack { SlackEntry }
 
 // How long a probe has to say that it's ready, once the last one has been launched.
 const handshake_timeout = 10s
@@ -165,6 +165,12 @@ spec fn was_granted(pid: Int?, nanos: Int) -> Bool {
   any slack.grant(target, granted) returned _ { target == pid and granted == nanos }
 }
 
+spec fn only_own_slacks_written(launched: [Launched]) -> Bool {
+  every SlackEntry.write(pid, nanos) returned _ {
+    any each in launched { each.pid == pid and each.probe.slack == nanos }
+  }
+}
+
 fn launch_all(edit running: Children<Int>, probes: [Probe]) -> List<Launched> {
   claim result.size == probes.size
   claim every at in 0..probes.size {
@@ -184,6 +190,7 @@ fn launch_all(edit running: Children<Int>, probes: [Probe]) -> List<Launched> {
 
 fn release_all(edit running: Children<Int>, edit launched: [Launched]) {
   claim only_granted_advance(old launched, launched)
+  claim only_own_slacks_written(launched)
 
   // Nothing waits for a child in this loop, so no pid can be freed and given to another process.
   for key in 0..launched.size {
@@ -224,6 +231,12 @@ pub fn run(probes: [Probe]) -> List<ProbeResult> {
   // A probe whose slack wasn't granted is never measured.
   claim every each in result {
     each.outcome is not :measured(_) or was_granted(each.pid, each.probe.slack)
+  }
+
+  // A slack stays in place once it's granted. All that's ever written to a process's entry is the
+  // slack that its result shows.
+  claim every SlackEntry.write(pid, nanos) returned _ {
+    any each in result { each.pid == pid and each.probe.slack == nanos }
   }
 
   claim never uses Children.send except [Launched.release]
