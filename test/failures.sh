@@ -3,33 +3,17 @@
 set -eu
 . "$(dirname "$0")/helpers.sh"
 
-# Waits for the runner's probe with this slack, as the kernel has it, and prints its pid.
-probe_with_slack() {
-  for _ in $(seq 200); do
-    for pid in $(pgrep -P "$runner"); do
-      if [ "$(cat "/proc/$pid/timerslack_ns")" = "$1" ]; then
-        echo "$pid"
-        return
-      fi
-    done
-    sleep 0.05
-  done
-  die "no probe has a slack of $1" >&2
-}
-
 # One probe is killed, one is frozen for good, and one is frozen for a moment.
 echo '{"slacks": ["11us", "22us", "33us"], "intervals": ["4s"], "wakeups": 1, "timeout": "8s"}' \
   > plan.json
-"$PROGRAM" run plan.json > out 2> err &
-runner=$!
+start "$PROGRAM" run plan.json
 kill -KILL "$(probe_with_slack 11000)"
 kill -STOP "$(probe_with_slack 22000)"
 paused=$(probe_with_slack 33000)
 kill -STOP "$paused"
 sleep 0.2
 kill -CONT "$paused"
-code=0
-wait "$runner" || code=$?
+finish
 [ "$code" = 3 ] || die "exit code $code"
 expect_each_probe_once 4
 expect_rows 1 ' 11000 .* failed: it was ended by signal 9$'
