@@ -18,7 +18,7 @@
 - No probe sleeps until all have started and been given their slack, and none reports or exits by itself until all have finished sleeping.
 - A probe is killed if it isn't ready 10 s after the last one was launched, or takes 10 s more than its timeout to send its report. Time spent waiting for other probes doesn't count.
 - A probe is measured in full or not at all. The wakeups of one that failed or was killed aren't used.
-- A slack that reads back as any other value counts as not set. That happens to every probe if the runner has a real-time scheduling policy, which they inherit unless it's set to reset on fork.
+- A slack that reads back as any other value counts as not set. A real-time process's slack always counts as reading back 0, whatever its entry shows. So every probe fails if the runner has a real-time scheduling policy, which they inherit unless it's set to reset on fork.
 - A probe whose slack couldn't be set or read back is also logged on standard error.
 - Each probe takes three of the runner's descriptors. Those that don't fit are reported as failed, and the rest are still measured.
 - A planned slack of 0 or 1 ns is the baseline, and a value that's listed twice counts once.

@@ -24,8 +24,22 @@ pub Procfs is SlackEntry {
 
   fn read(self, pid: Int) -> SlackEntry.read {
     text = io.read_text("/proc/{pid}/timerslack_ns") catch e { return :failed("{e.reason}") }
-    :holds(text.trim().to_int() else return :failed("it isn't a number"))
+    nanos = text.trim().to_int() else return :failed("it isn't a number")
+
+    // A real-time process sleeps with no slack. Newer kernels show that as 0, but older ones show
+    // whatever was written.
+    stat = io.read("/proc/{pid}/stat") catch e { return :failed("{e.reason}") }
+    policy = scheduling_policy(stat) else return :failed("its scheduling policy is unknown")
+    :holds(if real_time_policies.has(policy) { 0 } else { nanos })
   }
+}
+
+const real_time_policies = [1, 2, 6]  // SCHED_FIFO, SCHED_RR and SCHED_DEADLINE
+
+// It's field 41 of /proc/PID/stat. Field 2 is a name in parentheses, which may hold anything.
+fn scheduling_policy(stat: [u8]) -> Int? {
+  from_third = try stat.cut_last(')').1
+  (try from_third.words().get(41 - 3)).to_int()
 }
 
 pub type Refusal = not_written(Text) | not_read(Text) | differs(Int)

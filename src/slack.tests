@@ -3,6 +3,7 @@ import system { FakeDisk }
 
 // The real provider runs in these tests, over a /proc that's a fake disk.
 const entry = "/proc/42/timerslack_ns"
+const stat_entry = "/proc/42/stat"
 
 data FakeProcFile { ignores_writes: Bool = false }
 
@@ -14,9 +15,20 @@ FakeProcFile is ProcFile {
   }
 }
 
+// A real /proc/PID/stat, apart from its name and its policy.
+fn stat_with(policy: Int) -> List<u8> {
+  concat([
+    "42 (a) 1 (b) S 25436 25436 1430 0 -1 4194304 99 0 0 0 0 0 0 0 20 0 1 0 100554 3133440 358 ",
+    "18446744073709551615 94451989282816 94451989302697 140728626479168 0 0 0 0 0 0 0 0 0 17 1 0 ",
+    "{policy} 0 0 0 94451989318704 94451989320320 94452948480000 140728626485780 140728626485800 ",
+    "140728626485800 140728626487275 0\n",
+  ])
+}
+
 fn proc_with_entry() -> FakeDisk {
   var disk = FakeDisk.new()
   disk.files[entry] = copy "50000\n".bytes
+  disk.files[stat_entry] = stat_with(0)
   disk
 }
 
@@ -47,4 +59,31 @@ test "an entry that can't be read back is refused"
 
   Fs.files[entry] = []
   expect grant(42, 1000) fails :not_read("it isn't a number")
+}
+
+test "a real-time process is refused, even if its entry shows the slack"
+    with ProcFile = FakeProcFile {}, SlackEntry = Procfs {} {
+  Fs.files[stat_entry] = stat_with(each(1, 2, 6))
+  expect grant(42, 1000) fails :differs(0)
+}
+
+test "a batch or idle process is granted its slack"
+    with ProcFile = FakeProcFile {}, SlackEntry = Procfs {} {
+  Fs.files[stat_entry] = stat_with(each(3, 5))
+  expect grant(42, 1000) succeeds
+}
+
+test "a process whose policy can't be read is refused"
+    with ProcFile = FakeProcFile {}, SlackEntry = Procfs {} {
+  Fs.files[stat_entry] = copy "42 (exe) S 1".bytes
+  expect grant(42, 1000) fails :not_read("its scheduling policy is unknown")
+
+  io.remove(stat_entry)
+  expect grant(42, 1000) fails :not_read("no such file or folder")
+}
+
+test "a read that doesn't finish is refused"
+    with ProcFile = FakeProcFile {}, SlackEntry = Procfs {} {
+  SlackEntry.read.answer_next(each(:timed_out, :canceled, :malformed))
+  expect grant(42, 1000) fails :not_read("the read didn't finish")
 }
