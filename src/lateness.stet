@@ -17,11 +17,11 @@ pub fn overshoots(each: ProbeResult) -> List<Overshoot> {
 }
 
 // The claims below are worded from the clock readings, so that they share nothing with the code.
-spec fn sleeps_of(each: ProbeResult) -> [Sleep] {
+pub spec fn sleeps_of(each: ProbeResult) -> [Sleep] {
   if each.outcome is :measured(sleeps) { sleeps } else { [] }
 }
 
-spec fn past_deadline(each: ProbeResult, sleep: Sleep) -> Int {
+pub spec fn past_deadline(each: ProbeResult, sleep: Sleep) -> Int {
   sleep.woke - sleep.began - each.probe.interval
 }
 

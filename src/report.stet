@@ -1,6 +1,6 @@
 // Writes up a sweep.
 import unicode { Align }
-import ./lateness
+import ./lateness { past_deadline, sleeps_of }
 import ./results { ProbeResult }
 import ./units { Overshoot, no_slack }
 
@@ -29,17 +29,50 @@ fn percentile(sorted: [Overshoot], percent: Int) -> Overshoot {
   sorted[(sorted.size * percent).ceil_div(100) - 1]
 }
 
+// A probe's rows in the list of late wakeups, worded from the clock readings.
+spec fn rows_due(each: ProbeResult, delay: Int) -> [[[u8]]] {
+  sleeps = sleeps_of(each)
+  limit = each.probe.slack + delay
+  range_list(0, sleeps.size).filter(at => past_deadline(each, sleeps[at]) > limit).map(at => [
+    signed_decimal(each.probe.number),
+    signed_decimal(each.probe.slack),
+    signed_decimal(each.probe.interval),
+    signed_decimal(at + 1),
+    signed_decimal(past_deadline(each, sleeps[at])),
+    signed_decimal(past_deadline(each, sleeps[at]) - limit),
+  ])
+}
+
 fn count_late(results: [ProbeResult], delay: Overshoot) -> Int {
+  claim result == results.flat_map(each => rows_due(each, delay)).size
+
   results.sum(each => lateness.late_wakeups(each, delay).size)
+}
+
+// The text has a table with this title, laid out from a heading and exactly these rows.
+spec fn has_table(text: [u8], title: [u8], rows: [[[u8]]]) -> Bool {
+  any unicode.format_table(cells, _) returned table {
+    cells.size > 0 and cells[1..] == rows and text.contains("\n" + title + "\n" + table)
+  }
 }
 
 // The columns with numbers come first, and are aligned to the right.
 fn section(title: Str, numbers: Str, words: Str, take rows: List<List<Text>>) -> Text {
+  claim has_table(result, title, old rows)
+
   rows.insert(0, "{numbers} {words}".words().map(word => copy word))
   "\n{title}\n{unicode.format_table(rows, List.filled(numbers.words().count(), Align.right))}"
 }
 
+spec fn has_late_count(text: [u8], count: Int) -> Bool {
+  text.contains("\nLate wakeups: " + signed_decimal(count) + "\n")
+}
+
 fn summary(results: [ProbeResult], baseline: Overshoot?) -> Text {
+  claim if baseline is some(delay) {
+    has_late_count(result, results.flat_map(each => rows_due(each, delay)).size)
+  }
+
   measured = results.count(each => each.outcome is :measured(_))
   failed = results.count(each => each.outcome is :failed(_))
   killed = results.count(each => each.outcome is :killed(_))
@@ -89,25 +122,32 @@ fn slack_section(results: [ProbeResult], baseline: Overshoot?) -> Text {
   )
 }
 
-fn late_section(results: [ProbeResult], delay: Overshoot) -> Text {
-  var rows = List<List<Text>>()
-  for each in results {
-    probe = each.probe
-    overshoots = lateness.overshoots(each)
-    for at in lateness.late_wakeups(each, delay) {
-      excess = overshoots[at] - (probe.slack + delay)
-      numbers: [Int; 6] = [
-        probe.number,
-        probe.slack,
-        probe.interval,
-        at + 1,
-        overshoots[at],
-        excess,
-      ]
-      rows.push(numbers.map(number => "{number}"))
-    }
-  }
+fn late_rows_of(each: ProbeResult, delay: Overshoot) -> List<List<Text>> {
+  claim result == rows_due(each, delay)
 
+  probe = each.probe
+  overshoots = lateness.overshoots(each)
+  lateness.late_wakeups(each, delay).map(at => {
+    excess = overshoots[at] - (probe.slack + delay)
+    [
+      "{probe.number}",
+      "{probe.slack}",
+      "{probe.interval}",
+      "{at + 1}",
+      "{overshoots[at]}",
+      "{excess}",
+    ]
+  })
+}
+
+fn late_rows(results: [ProbeResult], delay: Overshoot) -> List<List<Text>> {
+  claim result == results.flat_map(each => rows_due(each, delay))
+
+  results.flat_map(each => late_rows_of(each, delay))
+}
+
+fn late_section(results: [ProbeResult], delay: Overshoot) -> Text {
+  rows = late_rows(results, delay)
   if rows.is_empty() { return "" }
   section("Late wakeups", "probe slack_ns interval_ns wakeup overshoot_ns excess_ns", "", rows)
 }
@@ -129,6 +169,18 @@ fn probe_section(results: [ProbeResult]) -> Text {
 }
 
 pub fn render(results: [ProbeResult]) -> Text {
+  // Every late wakeup is listed and counted, and no other wakeup is.
+  claim if lateness.baseline_delay(results) is some(delay) {
+    due = results.flat_map(each => rows_due(each, delay))
+    has_late_count(result, due.size) and (due.is_empty() or has_table(result, "Late wakeups", due))
+  }
+
+  claim every section(title, _, _, rows) returned _ {
+    title != "Late wakeups"
+      or (lateness.baseline_delay(results) is some(delay)
+        and rows == results.flat_map(each => rows_due(each, delay)))
+  }
+
   baseline = lateness.baseline_delay(results)
   late = baseline.map(delay => late_section(results, delay)) else ""
   summary(results, baseline) + slack_section(results, baseline) + late + probe_section(results)

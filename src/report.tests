@@ -80,7 +80,8 @@ fn rows_under(title: Str, report: Str, columns: Int) -> List<Text> {
   body.cut_text("\n\n").0.lines()[1..].map(line => line.words().list()[..columns].join(" "))
 }
 
-test "the printed lists match a plain reading of the spec" (drawn: List<Drawn>) {
+// Compares the printed lists with a plain reading of the spec, and returns how many were late.
+fn check_lists(drawn: [Drawn]) -> Int {
   var results = List<ProbeResult>(), probes = List<Text>(), late = List<Text>()
   delay = drawn.filter(each => each.slack == 1).flat_map(each => each.overshoots).max()
   for index, each in drawn {
@@ -104,4 +105,16 @@ test "the printed lists match a plain reading of the spec" (drawn: List<Drawn>) 
   report = render(results)
   expect rows_under("Late wakeups", report, 5) == late
   expect rows_under("Probes", report, 1) == probes
+  late.size
+}
+
+test "the printed lists match a plain reading of the spec" (drawn: List<Drawn>) {
+  _ = check_lists(drawn)
+}
+
+test "long lists are printed in full" {
+  baseline = Drawn { slack: 1, overshoots: [0] }
+  often_late = Drawn { slack: 2, overshoots: List.filled(9000, Small(3)) }
+  once_late = Drawn { slack: 3, overshoots: [3, 4] }
+  expect check_lists([baseline, often_late] + List.filled(3000, once_late)) == 12_000
 }
