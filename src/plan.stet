@@ -81,4 +81,11 @@ fn Plan.expand(self) -> List<Probe> {
 }
 
 // Reads a plan's JSON, and returns the probes to launch.
-pub fn parse(source: [u8]) -> List<Probe> { json.decode_strict<Plan>(source).expand() }
+pub fn parse(source: [u8]) -> List<Probe> {
+  // Each probe has a number of its own.
+  claim if succeeds {
+    every at in 0..result.size { result[at].number == at + 1 }
+  }
+
+  json.decode_strict<Plan>(source).expand()
+}

@@ -34,6 +34,16 @@ test "repeats take turns, and are numbered in order" {
   ]
 }
 
+test "a large plan has as many probes of each pair, and no number twice" {
+  probes = parse(`{"slacks": ["2ns", "3s"], "intervals": ["1us", "5s"], "probes": 11000}`)
+  expect probes.map(probe => probe.number) == List.filled_by(66_000, at => at + 1)
+  for slack in [1, 2, 3_000_000_000] {
+    for interval in [1000, 5_000_000_000] {
+      expect probes.count(probe => probe.slack == slack and probe.interval == interval) == 11_000
+    }
+  }
+}
+
 test "the default timeout leaves room for every sleep and its slack" {
   expect parse(`{"slacks": ["1s"], "intervals": ["2s"]}`)[1].timeout == 610.2s
 }

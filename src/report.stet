@@ -152,7 +152,22 @@ fn late_section(results: [ProbeResult], delay: Overshoot) -> Text {
   section("Late wakeups", "probe slack_ns interval_ns wakeup overshoot_ns excess_ns", "", rows)
 }
 
+spec fn is_row_of(row: [[u8]], each: ProbeResult) -> Bool {
+  row.size == 5
+    and row[0] == signed_decimal(each.probe.number)
+    and (if each.pid is some(pid) { row[1] == signed_decimal(pid) } else { row[1] == "-" })
+    and row[2] == signed_decimal(each.probe.slack)
+    and row[3] == signed_decimal(each.probe.interval)
+    and match each.outcome {
+      :measured(_) => row[4] == "measured"
+      :failed(_) => row[4].starts_with("failed: ")
+      :killed(_) => row[4].starts_with("killed: ")
+    }
+}
+
 fn probe_row(each: ProbeResult) -> List<Text> {
+  claim is_row_of(result, each)
+
   probe = each.probe
   outcome = match each.outcome {
     :measured(_) => "measured"
@@ -179,6 +194,17 @@ pub fn render(results: [ProbeResult]) -> Text {
     title != "Late wakeups"
       or (lateness.baseline_delay(results) is some(delay)
         and rows == results.flat_map(each => rows_due(each, delay)))
+  }
+
+  // Each probe has one line, which says what became of it.
+  claim any section(title, _, _, rows) returned _ {
+    title == "Probes" and has_table(result, title, rows)
+  }
+
+  claim every section(title, _, _, rows) returned _ {
+    title != "Probes"
+      or (rows.size == results.size
+        and every at in 0..rows.size { is_row_of(rows[at], results[at]) })
   }
 
   baseline = lateness.baseline_delay(results)
