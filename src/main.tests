@@ -1,7 +1,7 @@
 // These tests run the real main on a simulated machine.
 import clock { FineClock, Timer }
 import unix { Process }
-import server/scenarios { CommandResult, run_command }
+import server/scenarios { CommandResult, run_command, start_command }
 import ./fakes { FakeEntries, default_slack }
 import ./slack { SlackEntry }
 import ./units { Slack }
@@ -129,6 +129,26 @@ test "a plan that's missing or wrong launches nothing" with scenarios {
       == CommandResult { exit_code: 2, stderr: "slack-sweep: \"x\": no such file or folder\n" }
     expect run_command("run plan.json")
       == CommandResult { exit_code: 2, stderr: "slack-sweep: bad plan: \"intervals\": is needed\n" }
+  })
+}
+
+test "a wrong command line launches nothing" with scenarios {
+  scenarios.run(main, autostart: false, files: [("plan.json", plan_text)], () => {
+    ran = run_command(each("", "run", "sweep plan.json", "run plan.json more", "probe 1500 1"))
+    expect ran.exit_code == 2 and ran.stdout == ""
+    expect ran.stderr.ends_with("(see --help)\n")
+  })
+}
+
+test "a lost report exits with 4, whatever its verdict" with scenarios {
+  Kernel.faulty = each(none, 2000)
+  SlackEntry.denied = each([], [1])
+  files: List<(Str, [u8])> = [("plan.json", plan_text)]
+  scenarios.run(main, autostart: false, files: files, other_programs: probe_main, () => {
+    runner = start_command("run plan.json")
+    runner.close_output()
+    expect runner.wait_for_exit(1m) == 4
+    expect runner.stderr().ends_with("the report was lost: \"standard output\": it's closed\n")
   })
 }
 

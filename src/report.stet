@@ -13,6 +13,10 @@ pub fn verdict(results: [ProbeResult]) -> Verdict {
       and lateness.baseline_delay(results) is some(delay)
       and results.all(each => lateness.late_wakeups(each, delay).is_empty()))
 
+  claim (result is :incomplete)
+    == (results.any(each => each.outcome is not :measured(_))
+      or lateness.baseline_delay(results) is none)
+
   if results.any(each => each.outcome is not :measured(_)) { return :incomplete }
   delay = lateness.baseline_delay(results) else return :incomplete
   if results.any(each => not lateness.late_wakeups(each, delay).is_empty()) {

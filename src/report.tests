@@ -64,6 +64,11 @@ test "one nanosecond decides the verdict" {
   expect verdict([baseline, measured(2, 500, 1000, [596])]) == :late
 }
 
+test "a sweep with no baseline doesn't pass, even if every probe was measured" {
+  expect verdict([]) == :incomplete
+  expect verdict([measured(1, 500, 1000, [5])]) == :incomplete
+}
+
 test "percentiles go by nearest rank" {
   overshoots = List.filled_by(200, at => Overshoot(at + 1))
   expect [50, 99, 100].map(percent => percentile(overshoots, percent)) == [100, 198, 200]
