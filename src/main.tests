@@ -161,6 +161,21 @@ test "a released probe sleeps for its interval, and reports each wakeup" with sc
   })
 }
 
+test "a probe waits to be released, and then to be asked for its report" with scenarios {
+  scenarios.run(main, autostart: false, () => {
+    child = start_command("probe 2000000 3")
+    expect child.wait_for_exit(1h) is none and child.stdout() == "ready\n"
+    expect Timer.block_core never called
+
+    child.type_text("go\n")
+    expect child.wait_for_exit(1h) is none and child.stdout() == "ready\ndone\n"
+
+    child.close_input()
+    expect child.wait_for_exit(1s) == 0
+    expect probe.parse_report(child.stdout(), 3) is not none
+  })
+}
+
 test "a probe that isn't released never sleeps" with scenarios {
   scenarios.run(main, autostart: false, () => {
     expect run_command("probe 2000000 3", input: each("", "g", "stop\n")) == CommandResult {

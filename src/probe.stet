@@ -18,10 +18,21 @@ pub const done_line = "done\n"
 pub data Sleep { began: Instant, woke: Instant }
 
 fn is_released() -> Bool {
+  claim if succeeds {
+    result == (last io.read_stdin_line returned some(line) and line == "go")
+  }
+
   io.read_stdin_line(system.no_limit) is some(line) and line == go_line.trim().bytes
 }
 
 fn timed_sleep(interval: Interval) -> Sleep {
+  // It reads the clock, sleeps once for exactly the interval, and reads the clock again.
+  claim FineClock.nanos.calls.map(call => call.result) == [some(result.began), some(result.woke)]
+  claim Timer.block_core.calls.size == 1
+  claim before Timer.block_core(time) {
+    time.micros() * 1000 == interval and FineClock.nanos.calls.size == 1
+  }
+
   duration = interval / 1000 * 1us
   began = FineClock.nanos()
 
@@ -33,6 +44,8 @@ fn timed_sleep(interval: Interval) -> Sleep {
 
 pub fn run(interval: Interval, wakeups: Count) {
   claim before Timer.block_core(_) { is_released returned true }
+  claim before timed_sleep(length) { length == interval }
+  claim never uses Timer except [timed_sleep]
 
   io.write_stdout(ready_line)
   if not is_released() { fail error.other("the runner didn't release this probe") }

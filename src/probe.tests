@@ -22,3 +22,9 @@ test "a damaged report is refused" {
 
   expect parse_report(output, 1) is none
 }
+
+test "any clock readings are read back as they were" (first: Sleep, rest: List<Sleep>) {
+  sleeps = [first] + rest
+  lines = sleeps.map(sleep => "{sleep.began} {sleep.woke}\n").join("")
+  expect parse_report("ready\ndone\n" + lines, sleeps.size) == sleeps
+}
