@@ -68,11 +68,21 @@ fn section(title: Str, numbers: Str, words: Str, take rows: List<List<Text>>) ->
   "\n{title}\n{unicode.format_table(rows, List.filled(numbers.words().count(), Align.right))}"
 }
 
+spec fn has_outcome_counts(text: [u8], results: [ProbeResult]) -> Bool {
+  measured = signed_decimal(results.count(each => each.outcome is :measured(_)))
+  failed = signed_decimal(results.count(each => each.outcome is :failed(_)))
+  killed = signed_decimal(results.count(each => each.outcome is :killed(_)))
+  text.starts_with(
+    "Probes: " + measured + " measured, " + failed + " failed, " + killed + " killed\n"
+  )
+}
+
 spec fn has_late_count(text: [u8], count: Int) -> Bool {
   text.contains("\nLate wakeups: " + signed_decimal(count) + "\n")
 }
 
 fn summary(results: [ProbeResult], baseline: Overshoot?) -> Text {
+  claim has_outcome_counts(result, results)
   claim if baseline is some(delay) {
     has_late_count(result, results.flat_map(each => rows_due(each, delay)).size)
   }
@@ -200,7 +210,8 @@ pub fn render(results: [ProbeResult]) -> Text {
         and rows == results.flat_map(each => rows_due(each, delay)))
   }
 
-  // Each probe has one line, which says what became of it.
+  // Each probe has one line, which says what became of it, and is counted under that outcome.
+  claim has_outcome_counts(result, results)
   claim any section(title, _, _, rows) returned _ {
     title == "Probes" and has_table(result, title, rows)
   }

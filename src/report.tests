@@ -85,6 +85,32 @@ fn rows_under(title: Str, report: Str, columns: Int) -> List<Text> {
   body.cut_text("\n\n").0.lines()[1..].map(line => line.words().list()[..columns].join(" "))
 }
 
+// The least overshoot that at least this share of them don't exceed.
+fn nearest_rank(overshoots: [Small], percent: Int) -> Int {
+  var rank = 0
+  while overshoots.count(nanos => nanos <= rank) * 100 < overshoots.size * percent { rank += 1 }
+  rank
+}
+
+fn expected_slack_rows(drawn: [Drawn], delay: Small?) -> List<Text> {
+  var rows = List<Text>()
+  for slack in 1..=3 {
+    group = drawn.filter(each => each.slack == slack)
+    if group.is_empty() { continue }
+
+    all = group.flat_map(each => each.overshoots)
+    counts = "{slack} {group.count(each => not each.overshoots.is_empty())}/{group.size} {all.size}"
+    if all.min() is some(least) and all.max() is some(most) {
+      late = delay.map(known => "{all.count(nanos => nanos > slack + known)}") else "-"
+      rows.push("{counts} {least} {nearest_rank(all, 50)} {nearest_rank(all, 99)} {most} {late}")
+    } else {
+      rows.push("{counts} - - - - -")
+    }
+  }
+
+  rows
+}
+
 // Compares the printed lists with a plain reading of the spec, and returns how many were late.
 fn check_lists(drawn: [Drawn]) -> Int {
   var results = List<ProbeResult>(), probes = List<Text>(), late = List<Text>()
@@ -110,6 +136,7 @@ fn check_lists(drawn: [Drawn]) -> Int {
   report = render(results)
   expect rows_under("Late wakeups", report, 5) == late
   expect rows_under("Probes", report, 1) == probes
+  expect rows_under("Overshoot by slack", report, 8) == expected_slack_rows(drawn, delay)
   late.size
 }
 
@@ -122,4 +149,9 @@ test "long lists are printed in full" {
   often_late = Drawn { slack: 2, overshoots: List.filled(9000, Small(3)) }
   once_late = Drawn { slack: 3, overshoots: [3, 4] }
   expect check_lists([baseline, often_late] + List.filled(3000, once_late)) == 12_000
+}
+
+test "the median, the 99th percentile and the largest each have their own column" {
+  report = render([measured(1, 1, 1000, List.filled_by(1000, at => 1000 - at))])
+  expect rows_under("Overshoot by slack", report, 8) == ["1 1/1 1000 1 500 990 1000 0"]
 }
