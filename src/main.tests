@@ -15,13 +15,16 @@ port Kernel {
 const scheduling_delay = 300
 
 // Each sleep uses all of its process's slack. With the `faulty` slack, it takes a nanosecond more.
-shared type FakeKernel { faulty: Int? = none }
+// With the `stalling` slack, each process's second sleep takes a microsecond more.
+shared type FakeKernel { faulty: Int? = none, stalling: Int? = none, sleeps: Map<Int, Int> = Map() }
 
 FakeKernel is Kernel {
-  fn sleep(self, pid: Int) -> Int {
+  fn sleep(edit self, pid: Int) -> Int {
     slack = SlackEntry.slacks.get(pid) else default_slack
     used = if slack == 1 { 0 } else { slack }
-    used + scheduling_delay + if @faulty == slack { 1 } else { 0 }
+    @sleeps.increment(pid)
+    stall = if @stalling == slack and @sleeps.get(pid) == 2 { 1000 } else { 0 }
+    used + scheduling_delay + stall + if @faulty == slack { 1 } else { 0 }
   }
 }
 
@@ -109,6 +112,23 @@ test "a kernel that takes a nanosecond too much is caught" with scenarios {
           5      2000      5000000       2          2301          1
 
       """)
+  })
+}
+
+test "one stall is listed under its own probe and wakeup, and delays no other" with scenarios {
+  Kernel.stalling = 7
+  source = `{"slacks": ["5ns", "7ns"], "intervals": ["1us", "1000h"], "wakeups": 4}`
+  with_sweep(source, ran => {
+    expect ran.exit_code == 1
+    expect ran.stdout.contains("""
+      probe  slack_ns       interval_ns  wakeup  overshoot_ns  excess_ns
+          3         7              1000       2          1307       1000
+          6         7  3600000000000000       2          1307       1000
+
+      Probes
+      """)
+    expect ran.stdout.contains("Baseline delay: 300 ns")
+    expect ran.stdout.contains("\nLate wakeups: 2\n")
   })
 }
 

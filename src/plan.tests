@@ -82,3 +82,24 @@ test "a bad count, a bad timeout or a misspelled name is refused" {
   expect refusal_of_field(`"timeout": "0"`) == `"timeout": must be at least 1ms`
   expect refusal_of_field(`"wakeup": 5`).ends_with("Did you mean wakeups?")
 }
+
+test "an interval or a timeout right at its limit is accepted, and the next one isn't" {
+  expect pairs(`{"slacks": [], "intervals": ["1000000000s"]}`) == [(1, 1_000_000_000_000_000_000)]
+  expect refusal(`{"slacks": [], "intervals": ["1000000000000001us"]}`)
+    == `"intervals[0]": must be from 1us to 31 years`
+  expect parse(`{"slacks": [], "intervals": ["1us"], "timeout": "1ms"}`)[0].timeout == 1ms
+  expect refusal_of_field(`"timeout": "999999ns"`) == `"timeout": must be at least 1ms`
+}
+
+test "a slack right at its limit is accepted, and the next one isn't" {
+  expect pairs(`{"slacks": ["1000000000s"], "intervals": ["1us"]}`)
+    == [(1, 1000), (1_000_000_000_000_000_000, 1000)]
+  expect refusal(`{"slacks": ["1000000000000000001ns"], "intervals": ["1us"]}`)
+    == `"slacks[0]": must be from 0 to 31 years`
+}
+
+test "a plan may have as many probes as Linux has pids, over all its slacks and intervals" {
+  start = `{"slacks": ["2ns"], "intervals": ["1us", "2us"], "probes": `
+  expect parse(start + "1048576}").size == 4_194_304
+  expect refusal(start + "1048577}") == "it calls for more processes than Linux can run"
+}

@@ -89,6 +89,24 @@ test "a probe that gets stuck doesn't take down those that wait for it" {
     == [Behavior.works.expected(), stuck.expected()]
 }
 
+// How long a sweep of one such probe takes, in whole tenths of a second.
+fn tenths_taken(behavior: Behavior) -> Int {
+  sim.set_max_delay(0ms)
+  began = Clock.monotonic()
+  _ = run(prepare([behavior]))
+  (Clock.monotonic() - began).ms() / 100
+}
+
+test "a stuck probe is killed when its time is up, and no sooner" {
+  // The one that never reports first sleeps for 1 s.
+  (stuck, seconds) = each((Behavior.never_ready, 10), (:hangs, 2), (:never_reports, 1 + 2 + 10))
+  expect tenths_taken(stuck) == seconds * 10
+}
+
+test "a probe whose slack wasn't set is stopped at once" {
+  expect tenths_taken(each(Behavior.denied, Behavior.ignored, Behavior.unreadable)) == 0
+}
+
 test "no probe is asked for its report while another is still sleeping" {
   _ = run(prepare([:works, :hangs]))
   expect Scripts.shut called
