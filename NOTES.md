@@ -6,7 +6,7 @@
 - **What if no baseline probe is measured?** We don't make up a delay. The report still shows the overshoots, and says that no wakeup could be judged.
 
 ## Rules that must always hold
-1. No probe starts a timed sleep until its slack has been written and read back.
+1. No probe starts a timed sleep until its slack has been written and read back. The runner never changes that slack afterward.
 2. A probe whose slack couldn't be set is reported, and is never measured.
 3. Overshoot is the wake time minus the intended deadline, in whole nanoseconds.
 4. A wakeup is flagged exactly when its overshoot exceeds its granted slack plus the baseline delay.

@@ -40,14 +40,32 @@ The report begins like this. A table of the late wakeups follows if there are an
 | 4 | The report couldn't be written |
 
 ## What's proved
+**Slack**
 - A slack only counts as granted once it has been written, and then read back with the same value. The runner only tells a probe to go after that, and only counts such a probe as measured.
-- A sweep gives exactly one result for each probe.
+- The program never writes any slack for a pid but the one that the report shows beside that pid. So it doesn't take back a slack that it has granted.
+- A probe starts no timed sleep until it has read the line "go". Each sleep is one request for exactly its interval, between two readings of the clock.
+
+**Late wakeups**
 - Overshoot is the reported wake time minus the deadline, which is when the sleep began plus its interval.
 - The baseline delay is the largest overshoot among the measured probes with no slack.
-- Of a probe's wakeups, those picked as late are exactly those that overshot by more than its slack plus that delay.
+- If there's a baseline delay, the table of late wakeups has a row for exactly those that overshot by more than their slack plus that delay, however many they are. Each row has the right probe, slack, interval, wakeup, overshoot and excess, and the count at the top is the number of rows.
+
+**Probes and exit codes**
+- Each probe has a number of its own, one result, and one row in the table of probes, which says whether it was measured, failed or killed. The three counts at the top agree with those rows.
+- Exit codes 0, 1 and 3 mean that the whole report was written. It's 3 exactly if a probe wasn't measured or there's no baseline delay, and otherwise 1 exactly if a wakeup was late. A sweep whose report can't be written exits with 4, and a plan that's refused exits with 2 and launches nothing.
+
+**Where the proofs stop**
+- They take Linux's answers as given: the pids, the clock, and what /proc holds. Another program could still change a probe's slack, and the runner wouldn't notice.
+- The write to /proc is a short C function, src/proc_file.c. It's proved to be given the right pid and slack. It runs inside the program, so the proofs assume that it behaves.
+- They follow each table's rows into the library function that lines up the columns, and its text into the output. That it prints every row is only tested, with up to 12,000 rows.
+- They don't say that a sweep ends, or that a healthy probe gets measured.
 
 ## What's only tested
-- Reading the plan, that "go" reaches the right process and that a probe waits for it, reading the wake times, and telling a failed probe from a killed one.
-- Printing the results and the late wakeups, the percentiles, and the exit codes.
-- All that depends on Linux. Scripts watch the real system calls, run 1,000 probes, kill and freeze some, and run without CAP_SYS_NICE or enough descriptors. They skip themselves if they aren't allowed to set a slack.
-- The write to /proc, which is a short C function, src/proc_file.c. It runs inside the program, so the proofs assume that it behaves.
+- Reading the plan, its limits, and which probes it calls for.
+- Reading a slack back from /proc, and recognizing a real-time process. A kernel that shows a slack for such a process is only simulated.
+- That "go" reaches the right process, that the probes start, sleep and report in step, passing the wake times to the runner, the timeouts, and telling a failed probe from a killed one.
+- The table of overshoot by slack, the line that shows the baseline delay, the reasons for failures, the log, and the exit code for a wrong command line.
+- All that depends on Linux, by the scripts in test/. They watch the real system calls, run 1,000 probes, and look up slacks from 1 ns to 31 years while the probes sleep. They kill probes, freeze one until its wakeup is late, interrupt the runner and lose its report. They also run it under a real-time policy, and without CAP_SYS_NICE or enough descriptors. Most skip themselves if they aren't allowed to set a slack.
+
+## What's checked at run time
+The arithmetic and indexes that the compiler couldn't prove safe, and that every probe has ended before its outcome is worked out. If such a check fails, the runner exits with 101 and there's no report.
