@@ -3,8 +3,10 @@
 Checks whether Linux timer slack costs only the slack that you grant. It launches many sleeping probe processes at once, sets each one's slack in `/proc/PID/timerslack_ns`, and lists every wakeup that came later than its slack plus the scheduling delay of probes with no slack.
 
 ## Running it
-Build it with `stet build`, which needs a C compiler. That writes `tmp/main`, and the folder `tmp/main.foreign` that has to stay beside it. Run it as root, since setting another process's slack takes CAP_SYS_NICE.
+Building it needs a C compiler. The runner is `tmp/main`, and the program `tmp/probe` and the folder `tmp/main.foreign` have to stay beside it. Run it as root, since setting another process's slack takes CAP_SYS_NICE.
 
+    stet build
+    stet build src/probe/main.stet -o tmp/probe
     echo '{"slacks": ["50us", "1ms", "10ms"], "intervals": ["1ms", "20ms"], "probes": 2, "wakeups": 50}' > tmp/plan.json
     tmp/main run tmp/plan.json
 

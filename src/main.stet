@@ -2,17 +2,14 @@ import cli
 import io
 import system
 import ./plan
-import ./probe
 import ./proc_file { ProcFile }
 import ./report { Verdict }
 import ./slack { SlackEntry }
 import ./sweep
-import ./units { Count, Interval }
 
 // Checks whether timer slack costs only the slack that is granted.
 type Command =
   | run(plan: cli.File)  // run the sweep that a JSON plan describes, and print its report
-  | probe(interval_ns: Interval, wakeups: Count)  // be one of the processes that `run` starts
 
 Command is cli.Cli
 
@@ -56,17 +53,11 @@ fn run_sweep(plan_file: Path) -> u8 {
   exit_code(report.verdict(results))
 }
 
-fn run_probe(interval: Interval, wakeups: Count) -> u8 {
-  probe.run(interval, wakeups) catch e { return io.report(1, "slack-sweep: {e}") }
-  0
-}
-
 fn main() -> u8 {
   claim every run_sweep(_) returned code { result == code }
 
   command = cli.read<Command>("slack-sweep") catch e { return cli.report(e) }
   match command {
     :run(plan_file) => run_sweep(plan_file.path())
-    :probe(interval, wakeups) => run_probe(interval, wakeups)
   }
 }

@@ -5,6 +5,7 @@ import server/scenarios { CommandResult, run_command, start_command }
 import ./fakes { FakeEntries, default_slack }
 import ./slack { SlackEntry }
 import ./units { Slack }
+import ./probe/main as probe_program
 
 // Tells the test which process is sleeping, which Timer doesn't.
 port Kernel {
@@ -45,17 +46,21 @@ ProbeClock is Timer {
 with SlackEntry = FakeEntries {}, Kernel = FakeKernel {}
 
 fn probe_main(_program: Str) -> u8 {
-  with FineClock, Timer = ProbeClock {} { main() }
+  with FineClock, Timer = ProbeClock {} { probe_program.main() }
 }
 
 const plan_text = `{"slacks": ["2us", "1ms"], "intervals": ["1ms", "5ms"], "wakeups": 2}`
 
+// Runs the scene on a machine that has the runner, its probe program and this plan.json.
+fn with_plan(source: Str, scene: fn()) {
+  env: [Str] = ["STET_EXE_DIR=/opt/sweep"]
+  files: List<(Str, [u8])> = [("plan.json", source)]
+  scenarios.run(main, false, settings: env, files: files, other_programs: probe_main, scene)
+}
+
 // Runs a whole sweep, with a process for each probe.
 fn with_sweep(source: Str, check: fn(CommandResult)) {
-  files: List<(Str, [u8])> = [("plan.json", source)]
-  scenarios.run(main, autostart: false, files: files, other_programs: probe_main, () => {
-    check(run_command("run plan.json"))
-  })
+  with_plan(source, () => check(run_command("run plan.json")))
 }
 
 test "each probe's slack is written and read back before it first sleeps" with scenarios {
@@ -154,7 +159,7 @@ test "a plan that's missing or wrong launches nothing" with scenarios {
 
 test "a wrong command line launches nothing" with scenarios {
   scenarios.run(main, autostart: false, files: [("plan.json", plan_text)], () => {
-    ran = run_command(each("", "run", "sweep plan.json", "run plan.json more", "probe 1500 1"))
+    ran = run_command(each("", "run", "sweep plan.json", "run plan.json more", "probe 1000 1"))
     expect ran.exit_code == 2 and ran.stdout == ""
     expect ran.stderr.ends_with("(see --help)\n")
   })
@@ -163,47 +168,10 @@ test "a wrong command line launches nothing" with scenarios {
 test "a lost report exits with 4, whatever its verdict" with scenarios {
   Kernel.faulty = each(none, 2000)
   SlackEntry.denied = each([], [1])
-  files: List<(Str, [u8])> = [("plan.json", plan_text)]
-  scenarios.run(main, autostart: false, files: files, other_programs: probe_main, () => {
+  with_plan(plan_text, () => {
     runner = start_command("run plan.json")
     runner.close_output()
     expect runner.wait_for_exit(1m) == 4
     expect runner.stderr().ends_with("the report was lost: \"standard output\": it's closed\n")
-  })
-}
-
-test "a released probe sleeps for its interval, and reports each wakeup" with scenarios {
-  scenarios.run(main, autostart: false, () => {
-    ran = run_command("probe 2000000 3", input: "go\n")
-    expect ran.exit_code == 0
-    sleeps = probe.parse_report(ran.stdout, 3) else panic("not a report: {ran.stdout}")
-    expect sleeps.all(sleep => sleep.woke - sleep.began == 2_000_000)
-  })
-}
-
-test "a probe waits to be released, and then to be asked for its report" with scenarios {
-  scenarios.run(main, autostart: false, () => {
-    child = start_command("probe 2000000 3")
-    expect child.wait_for_exit(1h) is none and child.stdout() == "ready\n"
-    expect Timer.block_core never called
-
-    child.type_text("go\n")
-    expect child.wait_for_exit(1h) is none and child.stdout() == "ready\ndone\n"
-
-    child.close_input()
-    expect child.wait_for_exit(1s) == 0
-    expect probe.parse_report(child.stdout(), 3) is not none
-  })
-}
-
-test "a probe that isn't released never sleeps" with scenarios {
-  scenarios.run(main, autostart: false, () => {
-    expect run_command("probe 2000000 3", input: each("", "g", "stop\n")) == CommandResult {
-      exit_code: 1,
-      stdout: "ready\n",
-      stderr: "slack-sweep: the runner didn't release this probe\n",
-    }
-
-    expect Timer.block_core never called
   })
 }

@@ -3,6 +3,7 @@
 import children { Children }
 import exec
 import logging
+import settings
 import ./plan { Probe }
 import ./probe as protocol
 import ./results { Outcome, ProbeResult }
@@ -45,7 +46,8 @@ fn Launched.timeout(self) -> Duration {
 
 fn launch(edit running: Children<Int>, key: Int, probe: Probe) -> Launched {
   options = exec.Start { input: :pipe, output: :pipe, error: :pipe, input_permit: exec.any_input() }
-  started = exec.start("/proc/self/exe probe {Int(probe.interval)} {Int(probe.wakeups)}", options)
+  program = settings.program("STET_EXE_DIR/probe") else panic("the runtime sets STET_EXE_DIR")
+  started = exec.start("{program} {Int(probe.interval)} {Int(probe.wakeups)}", options)
   pid = if started is :started(child) { Exec.pid(child) } else { none }
   if not running.add(key, started) { panic("each probe has its own key") }
 
@@ -124,6 +126,7 @@ fn describe_end(status: exec.ExitStatus) -> Text {
     :exited(0) => "it didn't report its wakeups in full"
     :exited(code) => "it exited with code {code}"
     :killed(signal) => "it was ended by signal {signal}"
+    :failed(:missing) => "it couldn't be started: there's no program named probe beside the runner"
     :failed(cause) => "it couldn't be started: {cause}"
     :not_runnable => "it couldn't be started"
     :timed_out | :needs_terminal | :too_large | :canceled => "it was stopped: {status}"

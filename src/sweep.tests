@@ -1,13 +1,14 @@
 // The probes here are scripts. main.tests runs real ones.
 import exec { FakeExec, FakeStreams, Script, ScriptStep, Scripts }
 import sim
-import system { FakeLog }
+import system { FakeEnv, FakeLog }
 import ./fakes { FakeEntries }
 import ./probe { Sleep }
 import ./slack { SlackEntry }
 
 with Exec, Scripts = FakeExec.new(), Net = FakeStreams.new()
 with SlackEntry = FakeEntries {}, Log = FakeLog.new()
+with Env = FakeEnv { vars: Map.of_pairs([("STET_EXE_DIR", "/opt/sweep")]) }
 
 table Behavior  | slack: Int {
   works         | 10
@@ -68,7 +69,7 @@ fn prepare(behaviors: [Behavior]) -> List<Probe> {
   for index, behavior in behaviors {
     number = index + 1
     interval = number * 1000
-    Exec.register("/proc/self/exe", behavior.script(), ["{interval}"])
+    Exec.register("/opt/sweep/probe", behavior.script(), ["{interval}"])
     probes.push(Probe { number, slack: behavior.slack, interval, wakeups: 1, timeout: 2s })
   }
 

@@ -33,6 +33,12 @@ for limit in 64 65 66; do
   expect_rows "$((100 - started))" "failed: it couldn't be started: too many"
 done
 
+# The probe program wasn't copied along with the runner.
+cp -R "$PROGRAM" "$PROGRAM.foreign" .
+capture "./$(basename "$PROGRAM")" run plan.json
+[ "$code" = 3 ] || die "exit code $code without the probe program"
+expect_rows 100 "failed: it couldn't be started: there's no program named probe"
+
 # The runner isn't allowed to set slacks.
 setpriv --bounding-set=-sys_nice true 2> /dev/null || skip "its last part has to drop a capability"
 capture setpriv --inh-caps=-sys_nice --bounding-set=-sys_nice "$PROGRAM" run plan.json

@@ -1,0 +1,19 @@
+// A probe is a program of its own, since the runtime gives one that can start others a thread that
+// wakes every 5 ms. In every probe, that would swamp the delays that are being measured.
+import cli
+import io
+import /src/probe
+import /src/units { Count, Interval }
+
+claim never uses programs
+
+// Is one of the sleeping processes that slack-sweep starts.
+data Arguments { interval_ns: Interval, wakeups: Count }
+
+Arguments is cli.Cli { interval_ns as "INTERVAL_NS", wakeups as "WAKEUPS" }
+
+pub fn main() -> u8 {
+  arguments = cli.read<Arguments>("probe") catch e { return cli.report(e) }
+  probe.run(arguments.interval_ns, arguments.wakeups) catch e { return io.report(1, "probe: {e}") }
+  0
+}
