@@ -2,6 +2,7 @@
 import exec { FakeExec, FakeStreams, Script, ScriptStep, Scripts }
 import sim
 import system { FakeEnv, FakeLog }
+import tasks
 import ./fakes { FakeEntries }
 import ./probe { Sleep }
 import ./slack { SlackEntry }
@@ -141,4 +142,23 @@ test "no probe is told to go until every slack has been read back" {
   expect before Scripts.put(_, _) {
     SlackEntry.read.calls.count(call => call.result is not none) == 3
   }
+}
+
+// Runs a sweep in which the runner stalls once, while its probes carry on.
+fn outcomes_with_stall(behaviors: [Behavior], at: Duration, stall: Duration) -> List<Outcome> {
+  probes = prepare(behaviors)
+  (results, _) = tasks.all(
+    () => run(probes),
+    () => {
+      _ = tasks.sleep(at)
+      sim.block_core(stall)
+    },
+  )
+
+  results.map(result => result.outcome)
+}
+
+test "a probe that finished in time is measured, though the runner stalled past its timeout" {
+  expect outcomes_with_stall([:works, :hangs], at: 500ms, stall: 5s)
+    == [Behavior.works.expected(), :killed(2s)]
 }
