@@ -162,3 +162,15 @@ test "a probe that finished in time is measured, though the runner stalled past 
   expect outcomes_with_stall([:works, :hangs], at: 500ms, stall: 5s)
     == [Behavior.works.expected(), :killed(2s)]
 }
+
+type Tenths = Int where 0 <= it <= 250
+data Stall { at: Tenths, length: Tenths }
+
+test "no probe is blamed for a stall of the runner" (behaviors: List<Behavior>, stall: Stall) {
+  set_time_limit(120s)
+  for index, outcome in outcomes_with_stall(behaviors, 100ms * stall.at, 100ms * stall.length) {
+    // This kind is only slow, so it may finish before the runner gets to kill it.
+    has_escaped = behaviors[index] is :hangs and outcome == Behavior.works.expected()
+    expect outcome == behaviors[index].expected() or has_escaped
+  }
+}
