@@ -1,9 +1,11 @@
 // Runs the probes in step: all of them start, then all sleep, and then all report. Starting and
 // ending a process takes far longer than a wakeup, and would otherwise be measured as delay.
 import children { Children }
+import clock
 import exec
 import logging
 import settings
+import tasks
 import ./plan { Probe }
 import ./probe as protocol
 import ./results { Outcome, ProbeResult }
@@ -12,6 +14,11 @@ import ./slack { SlackEntry }
 // How long a probe has to say that it's ready, once the last one has been launched.
 const handshake_timeout = 10s
 
+// A probe that seems overdue may have finished while the runner was busy or stalled. So none is
+// killed until the runner has caught up, and heard nothing for this long. Children's own time
+// limits would kill it first.
+const lull = 50ms
+
 type Stage = starting | refused(slack.Refusal) | sleeping | reporting
 
 // A probe's process. Its position in the sweep's list is its key among the children.
@@ -19,6 +26,7 @@ type Launched {
   probe: Probe,
   pid: Int?,
   stage: Stage = :starting,
+  is_killed: Bool = false,  // at its stage's timeout
   output: List<u8> = [],
   errors: List<u8> = [],
   status: exec.ExitStatus? = none,
@@ -26,7 +34,7 @@ type Launched {
 
 // Whether it has finished its stage, and is waiting for the runner.
 fn Launched.is_waiting(self) -> Bool {
-  @status is none and match @stage {
+  @status is none and not @is_killed and match @stage {
     :starting => @output == protocol.ready_line.bytes
     :sleeping => @output.strip_prefix(protocol.ready_line) == protocol.done_line.bytes
     :refused(_) | :reporting => false
@@ -62,22 +70,32 @@ spec fn only_news_differs(earlier: [Launched], later: [Launched]) -> Bool {
   }
 }
 
-// Waits for news from any probe, and notes it.
-fn collect(edit running: Children<Int>, edit launched: [Launched]) {
+// Waits up to this long for news from any probe, and notes it. Returns whether there was any.
+fn collect(edit running: Children<Int>, edit launched: [Launched], patience: Duration) -> Bool {
   claim only_news_differs(old launched, launched)
 
-  running.wait()
+  tasks.limit_waits(patience, () => running.wait())
+  var has_news = false
   while running.next() is some(event) {
+    has_news = true
     match take event {
-      :output(key, bytes) => {
-        launched[key].output.append(bytes)
-
-        // The time that it spends waiting for slower probes doesn't count against it.
-        if launched[key].is_waiting() { running.set_time_limit(key, forever) }
-      }
+      :output(key, bytes) => launched[key].output.append(bytes)
       :error(key, bytes) => launched[key].errors.append(bytes)
       :exited(key, ended) => launched[key].status = ended.status
       :writable(_) => {}
+    }
+  }
+
+  has_news
+}
+
+fn kill_overdue(edit running: Children<Int>, edit launched: [Launched], elapsed: Duration) {
+  claim only_news_differs(old launched, launched)
+
+  for key in 0..launched.size {
+    if launched[key].is_busy() and launched[key].timeout() <= elapsed {
+      launched[key].is_killed = true
+      running.stop(key)
     }
   }
 }
@@ -86,8 +104,22 @@ fn collect(edit running: Children<Int>, edit launched: [Launched]) {
 fn finish_stage(edit running: Children<Int>, edit launched: [Launched]) {
   claim only_news_differs(old launched, launched)
 
-  for key, each in launched { running.set_time_limit(key, each.timeout()) }
-  while launched.any(each => each.is_busy()) { collect(edit running, edit launched) }
+  // No probe's time runs until what was queued for them all has been sent.
+  _ = collect(edit running, edit launched, 0s)
+  began = Clock.monotonic()
+
+  for key in List.filled_by(launched.size, at => at).sorted_by(at => launched[at].timeout()) {
+    while launched[key].is_busy() and not launched[key].is_killed {
+      elapsed = clock.since(began)
+      if elapsed < launched[key].timeout() {
+        _ = collect(edit running, edit launched, launched[key].timeout() - elapsed)
+      } else if not collect(edit running, edit launched, lull) {
+        kill_overdue(edit running, edit launched, elapsed)
+      }
+    }
+  }
+
+  while launched.any(each => each.is_busy()) { _ = collect(edit running, edit launched, forever) }
 }
 
 // The line that releases a probe is only queued here. The next wait sends them all together.
@@ -138,10 +170,9 @@ fn Launched.outcome(self) -> Outcome {
   claim if result is :measured(sleeps) { @stage is :reporting and sleeps.size == @probe.wakeups }
 
   if @stage is :refused(refusal) { return :failed(refusal.describe()) }
+  if @is_killed { return :killed(@timeout()) }
 
   status = @status else panic("every probe has ended")
-  if status is :timed_out { return :killed(@timeout()) }
-
   if @stage is :reporting and status is :exited(0) {
     if protocol.parse_report(@output, @probe.wakeups) is some(sleeps) { return :measured(sleeps) }
   }
@@ -243,6 +274,7 @@ pub fn run(probes: [Probe]) -> List<ProbeResult> {
   }
 
   claim never uses Children.send except [Launched.release]
+  claim never uses Children.set_time_limit
 
   var running = Children<Int>.new(max_queued_bytes: protocol.go_line.size)
   var launched = launch_all(edit running, probes)

@@ -145,8 +145,7 @@ test "no probe is told to go until every slack has been read back" {
 }
 
 // Runs a sweep in which the runner stalls once, while its probes carry on.
-fn outcomes_with_stall(behaviors: [Behavior], at: Duration, stall: Duration) -> List<Outcome> {
-  probes = prepare(behaviors)
+fn run_with_stall(probes: [Probe], at: Duration, stall: Duration) -> List<Outcome> {
   (results, _) = tasks.all(
     () => run(probes),
     () => {
@@ -159,18 +158,37 @@ fn outcomes_with_stall(behaviors: [Behavior], at: Duration, stall: Duration) -> 
 }
 
 test "a probe that finished in time is measured, though the runner stalled past its timeout" {
-  expect outcomes_with_stall([:works, :hangs], at: 500ms, stall: 5s)
+  expect run_with_stall(prepare([:works, :hangs]), at: 500ms, stall: 5s)
     == [Behavior.works.expected(), :killed(2s)]
 }
 
 type Tenths = Int where 0 <= it <= 250
+type FewBehaviors = List<Behavior> where it.size <= 12
 data Stall { at: Tenths, length: Tenths }
 
-test "no probe is blamed for a stall of the runner" (behaviors: List<Behavior>, stall: Stall) {
+test "no probe is blamed for a stall of the runner" (behaviors: FewBehaviors, stall: Stall) {
   set_time_limit(120s)
-  for index, outcome in outcomes_with_stall(behaviors, 100ms * stall.at, 100ms * stall.length) {
+  outcomes = run_with_stall(prepare(behaviors), 100ms * stall.at, 100ms * stall.length)
+  for index, outcome in outcomes {
     // This kind is only slow, so it may finish before the runner gets to kill it.
     has_escaped = behaviors[index] is :hangs and outcome == Behavior.works.expected()
     expect outcome == behaviors[index].expected() or has_escaped
   }
+}
+
+test "a report that's longer than a pipe is waited for, after a stall of the runner" {
+  wakeups = 20_000
+  steps: List<ScriptStep> = [
+    :stdout("ready\n"),
+    :read_until("go\n"),
+    :stdout("done\n"),
+    :read_to_end,
+    :sleep(1s),
+    :stdout("100 1500\n".repeat(wakeups - 1)),
+    :sleep(1ms),
+    :stdout("100 1500\n"),
+  ]
+  Exec.register("/opt/sweep/probe", Script { steps })
+  probe = Probe { number: 1, slack: 10, interval: 1000, wakeups, timeout: 2s }
+  expect run_with_stall([probe], at: 500ms, stall: 1m)[0] is :measured(_)
 }
