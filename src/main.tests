@@ -15,15 +15,27 @@ port Kernel {
 
 const scheduling_delay = 300
 
+// Another program replaces the slack `from` with `to`, just before a process's nth sleep.
+data Meddling { from: Int, to: Slack, nth: Int }
+
 // Each sleep uses all of its process's slack. With the `faulty` slack, it takes a nanosecond more.
 // With the `stalling` slack, each process's second sleep takes a microsecond more.
-shared type FakeKernel { faulty: Int? = none, stalling: Int? = none, sleeps: Map<Int, Int> = Map() }
+shared type FakeKernel {
+  faulty: Int? = none,
+  stalling: Int? = none,
+  meddling: Meddling? = none,
+  sleeps: Map<Int, Int> = Map(),
+}
 
 FakeKernel is Kernel {
   fn sleep(edit self, pid: Int) -> Int {
+    @sleeps.increment(pid)
+    if @meddling is some(change) and @sleeps.get(pid) == change.nth {
+      if SlackEntry.slacks.get(pid) == change.from { _ = SlackEntry.write(pid, change.to) }
+    }
+
     slack = SlackEntry.slacks.get(pid) else default_slack
     used = if slack == 1 { 0 } else { slack }
-    @sleeps.increment(pid)
     stall = if @stalling == slack and @sleeps.get(pid) == 2 { 1000 } else { 0 }
     used + scheduling_delay + stall + if @faulty == slack { 1 } else { 0 }
   }
@@ -92,6 +104,21 @@ test "a slack stays in place for every sleep" (planned: Slack) with scenarios {
 
 test "a large slack stays in place too" with scenarios {
   check_slack_stays(each(10_000_000, 3_000_000_000, units.max_nanos))
+}
+
+test "only probes that kept their slack are measured" (to: Slack) with scenarios {
+  from = each(1, 2000)
+  Kernel.meddling = Meddling { from, to, nth: each(1, 2) }
+  with_sweep(`{"slacks": ["2us"], "intervals": ["1ms"], "wakeups": 2}`, ran => {
+    rows = ran.stdout.lines().last_items(2).map(line => line.words().list())
+    for row in rows {
+      [_, pid, slack, _, outcome, ..] = row else panic("not a probe's row")
+      held = SlackEntry.slacks.get(pid.to_int() else panic("it started"))
+      expect (outcome == "measured") == (held == slack.to_int())
+    }
+
+    expect ran.exit_code == if to == from { 0 } else { 3 }
+  })
 }
 
 test "a kernel that takes a nanosecond too much is caught" with scenarios {
