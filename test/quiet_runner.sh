@@ -1,0 +1,25 @@
+#!/bin/sh
+# The runner stays all but idle while its probes sleep, even if it has used up its descriptors.
+set -eu
+. "$(dirname "$0")/helpers.sh"
+
+switches() {
+  cat "/proc/$runner"/task/*/status | awk '/^voluntary_ctxt_switches:/ { sum += $2 } END { print sum }'
+}
+
+echo '{"slacks": ["11us"], "intervals": ["1h"], "probes": 20, "wakeups": 1}' > plan.json
+for limit in 150; do
+  start prlimit --nofile="$limit" "$PROGRAM" run plan.json
+
+  # Once a slack has been granted, all the probes that fit have been launched.
+  probe_with_slack 11000 > /dev/null
+  wait_until_asleep "$(pgrep -c -P "$runner")"
+  before=$(switches)
+  sleep 1
+  woke=$(($(switches) - before))
+  kill -KILL "$runner"
+  finish
+
+  # An idle Stet program wakes a few times a second.
+  [ "$woke" -le 50 ] || die "the runner woke $woke times in 1 s with $limit descriptors"
+done
