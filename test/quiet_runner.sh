@@ -7,8 +7,9 @@ switches() {
   cat "/proc/$runner"/task/*/status | awk '/^voluntary_ctxt_switches:/ { sum += $2 } END { print sum }'
 }
 
+# The limits run from where most probes are left out, through where they only just fit, to plenty.
 echo '{"slacks": ["11us"], "intervals": ["1h"], "probes": 20, "wakeups": 1}' > plan.json
-for limit in 150; do
+for limit in 64 65 66 67 140 150 170 180 1024; do
   start prlimit --nofile="$limit" "$PROGRAM" run plan.json
 
   # Once a slack has been granted, all the probes that fit have been launched.
