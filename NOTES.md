@@ -21,7 +21,7 @@
 - A probe is measured in full or not at all. The wakeups of one that failed or was killed aren't used.
 - A slack that reads back as any other value counts as not set. A real-time process's slack always counts as reading back 0, whatever its entry shows. So every probe fails if the runner has a real-time scheduling policy, which they inherit unless it's set to reset on fork.
 - A probe whose slack couldn't be set or read back is also logged on standard error.
-- Each probe takes three of the runner's descriptors. Those that don't fit are reported as failed, and the rest are still measured.
+- Each probe takes four of the runner's descriptors. Those that don't fit are reported as failed, and the rest are still measured.
 - A planned slack of 0 or 1 ns is the baseline, and a value that's listed twice counts once.
 - A plan is refused if it has an unknown name, a slack or an interval of over 10^18 ns (31 years), a timeout under 1 ms, or more probes than Linux has pids.
 - Medians and percentiles go by nearest rank. A late wakeup's `excess_ns` is its overshoot minus its slack and the baseline delay.

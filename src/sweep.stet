@@ -216,7 +216,13 @@ fn launch_all(edit running: Children<Int>, probes: [Probe]) -> List<Launched> {
   _spare = Exec.pipe()
 
   var launched = List<Launched>()
-  for key, probe in probes { launched.push(launch(edit running, key, probe)) }
+  for key, probe in probes {
+    launched.push(launch(edit running, key, probe))
+
+    // Children takes one more descriptor for a child at its next wait. If later probes had used
+    // them up, it would poll for that child all through the sleeps.
+    if launched[key].pid is not none { _ = collect(edit running, edit launched, 0s) }
+  }
 
   finish_stage(edit running, edit launched)
   launched

@@ -19,7 +19,7 @@ for limit in 64 65 66 67 140 150 170 180 1024; do
   sleep 1
   woke=$(($(switches) - before))
   kill -KILL "$runner"
-  finish
+  finish 2> /dev/null
 
   # An idle Stet program wakes a few times a second.
   [ "$woke" -le 50 ] || die "the runner woke $woke times in 1 s with $limit descriptors"
