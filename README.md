@@ -44,6 +44,7 @@ The report begins like this. A table of the late wakeups follows if there are an
 ## What's proved
 **Slack**
 - A slack only counts as granted once it has been written, and then read back with the same value. The runner only tells a probe to go after that, and only counts such a probe as measured.
+- A probe is only asked for its report once its slack has been read back again, with the same value.
 - The program never writes any slack for a pid but the one that the report shows beside that pid. So it doesn't take back a slack that it has granted.
 - A probe starts no timed sleep until it has read the line "go". Each sleep is one request for exactly its interval, between two readings of the clock.
 
@@ -57,7 +58,7 @@ The report begins like this. A table of the late wakeups follows if there are an
 - Exit codes 0, 1 and 3 mean that the whole report was written. It's 3 exactly if a probe wasn't measured or there's no baseline delay, and otherwise 1 exactly if a wakeup was late. A sweep whose report can't be written exits with 4, and a plan that's refused exits with 2 and launches nothing.
 
 **Where the proofs stop**
-- They take Linux's answers as given: the pids, the clock, and what /proc holds. Another program could still change a probe's slack, and the runner wouldn't notice.
+- They take Linux's answers as given: the pids, the clock, and what /proc holds. If another program changes a probe's slack and puts it back before the sleeps are over, the runner doesn't notice.
 - The write to /proc is a short C function, src/proc_file.c. It's proved to be given the right pid and slack. It runs inside the program, so the proofs assume that it behaves.
 - They follow each table's rows into the library function that lines up the columns, and its text into the output. That it prints every row is only tested, with up to 12,000 rows.
 - They don't say that a sweep ends, or that a healthy probe gets measured.

@@ -52,6 +52,18 @@ pub fn Refusal.describe(self) -> Text {
   }
 }
 
+// Fails unless the process has this slack now.
+pub fn confirm(pid: Int, slack: Slack) {
+  claim before SlackEntry.read(target) { target == pid }
+  claim succeeds == (last SlackEntry.read returned :holds(found) and found == slack)
+
+  match SlackEntry.read(pid) {
+    :holds(found) => if found != slack { fail Refusal.differs(found) }
+    :failed(reason) => fail Refusal.not_read(reason)
+    :timed_out | :canceled | :malformed => fail Refusal.not_read("the read didn't finish")
+  }
+}
+
 // Linux may accept a write and ignore it, as it does for a real-time process. So only the value
 // that is read back counts.
 pub fn grant(pid: Int, slack: Slack) {
@@ -60,9 +72,5 @@ pub fn grant(pid: Int, slack: Slack) {
   claim succeeds == (last SlackEntry.read returned :holds(found) and found == slack)
 
   if SlackEntry.write(pid, slack) is :failed(reason) { fail Refusal.not_written(reason) }
-  match SlackEntry.read(pid) {
-    :holds(found) => if found != slack { fail Refusal.differs(found) }
-    :failed(reason) => fail Refusal.not_read(reason)
-    :timed_out | :canceled | :malformed => fail Refusal.not_read("the read didn't finish")
-  }
+  confirm(pid, slack)
 }

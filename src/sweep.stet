@@ -19,7 +19,7 @@ const handshake_timeout = 10s
 // limits would kill it first.
 const lull = 50ms
 
-type Stage = starting | refused(slack.Refusal) | sleeping | reporting
+type Stage = starting | refused(reason: Text) | sleeping | reporting
 
 // A probe's process. Its position in the sweep's list is its key among the children.
 type Launched {
@@ -122,6 +122,19 @@ fn finish_stage(edit running: Children<Int>, edit launched: [Launched]) {
   while launched.any(each => each.is_busy()) { _ = collect(edit running, edit launched, forever) }
 }
 
+fn Launched.refuse(edit self, edit running: Children<Int>, key: Int, pid: Int, reason: Text) {
+  claim @stage is :refused(_)
+
+  logging.warn("a probe won't be measured", [
+    ("probe", "{@probe.number}"),
+    ("pid", "{pid}"),
+    ("slack_ns", "{@probe.slack}"),
+    ("reason", "{reason}"),
+  ])
+  @stage = :refused(reason)
+  running.stop(key)
+}
+
 // The line that releases a probe is only queued here. The next wait sends them all together.
 fn Launched.release(edit self, edit running: Children<Int>, key: Int) {
   // A probe is only told to go once its own process has been granted its own slack.
@@ -132,14 +145,7 @@ fn Launched.release(edit self, edit running: Children<Int>, key: Int) {
 
   pid = @pid else panic("a probe that is ready has started")
   slack.grant(pid, @probe.slack) catch refusal {
-    logging.warn("a probe won't be measured", [
-      ("probe", "{@probe.number}"),
-      ("pid", "{pid}"),
-      ("slack_ns", "{@probe.slack}"),
-      ("reason", "{refusal.describe()}"),
-    ])
-    @stage = :refused(refusal)
-    running.stop(key)
+    @refuse(edit running, key, pid, refusal.describe())
     return
   }
 
@@ -149,6 +155,16 @@ fn Launched.release(edit self, edit running: Children<Int>, key: Int) {
 }
 
 fn Launched.ask_for_report(edit self, edit running: Children<Int>, key: Int) {
+  // Another program may have changed its slack, so it only reports if that's still in place.
+  claim before Children.close(_, _) { was_confirmed(old @pid, old @probe.slack) }
+  claim @stage is not :reporting or was_confirmed(old @pid, old @probe.slack)
+
+  pid = @pid else panic("a probe that has slept has started")
+  slack.confirm(pid, @probe.slack) catch refusal {
+    @refuse(edit running, key, pid, "after its sleeps, {refusal.describe()}")
+    return
+  }
+
   running.close(key)
   @stage = :reporting
 }
@@ -169,7 +185,7 @@ fn Launched.outcome(self) -> Outcome {
   claim if @stage is :refused(_) { result is :failed(_) }
   claim if result is :measured(sleeps) { @stage is :reporting and sleeps.size == @probe.wakeups }
 
-  if @stage is :refused(refusal) { return :failed(refusal.describe()) }
+  if @stage is :refused(reason) { return :failed(reason) }
   if @is_killed { return :killed(@timeout()) }
 
   status = @status else panic("every probe has ended")
@@ -197,6 +213,10 @@ spec fn only_granted_advance(earlier: [Launched], later: [Launched]) -> Bool {
 
 spec fn was_granted(pid: Int?, nanos: Int) -> Bool {
   any slack.grant(target, granted) returned _ { target == pid and granted == nanos }
+}
+
+spec fn was_confirmed(pid: Int?, nanos: Int) -> Bool {
+  any slack.confirm(target, held) returned _ { target == pid and held == nanos }
 }
 
 spec fn only_own_slacks_written(launched: [Launched]) -> Bool {
@@ -280,6 +300,7 @@ pub fn run(probes: [Probe]) -> List<ProbeResult> {
   }
 
   claim never uses Children.send except [Launched.release]
+  claim never uses Children.close except [Launched.ask_for_report]
   claim never uses Children.set_time_limit
 
   var running = Children<Int>.new(max_queued_bytes: protocol.go_line.size)
