@@ -4,6 +4,7 @@ import system { FakeDisk }
 // The real provider runs in these tests, over a /proc that's a fake disk.
 const entry = "/proc/42/timerslack_ns"
 const stat_entry = "/proc/42/stat"
+const own_status = "/proc/self/status"
 
 data FakeProcFile { ignores_writes: Bool = false }
 
@@ -25,10 +26,20 @@ fn stat_with(policy: Int) -> List<u8> {
   ])
 }
 
+// Part of a real /proc/self/status. Its pids go from the namespace of /proc down to the reader's.
+fn status_with(pids: [Int]) -> List<u8> {
+  listed = pids.map(pid => "\t{pid}").join("")
+  concat([
+    "Name:\tmain\nTgid:\t{pids[0]}\nPid:\t{pids[0]}\nPPid:\t1437\nGroups:\t \n",
+    "NStgid:{listed}\nNSpid:{listed}\nNSpgid:{listed}\nThreads:\t2\n",
+  ])
+}
+
 fn proc_with_entry() -> FakeDisk {
   var disk = FakeDisk.new()
   disk.files[entry] = copy "50000\n".bytes
   disk.files[stat_entry] = stat_with(0)
+  disk.files[own_status] = status_with([41])
   disk
 }
 
@@ -86,4 +97,11 @@ test "a read that doesn't finish is refused"
     with ProcFile = FakeProcFile {}, SlackEntry = Procfs {} {
   SlackEntry.read.answer_next(each(:timed_out, :canceled, :malformed))
   expect grant(42, 1000) fails :not_read("the read didn't finish")
+}
+
+test "a /proc from another pid namespace is refused, and its process 42 is left alone"
+    with ProcFile = FakeProcFile {}, SlackEntry = Procfs {} {
+  Fs.files[own_status] = status_with([25436, 1])
+  expect grant(42, 1000) fails :not_written("/proc belongs to another pid namespace")
+  expect io.read_text(entry) == "50000\n"
 }
