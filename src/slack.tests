@@ -105,3 +105,14 @@ test "a /proc from another pid namespace is refused, and its process 42 is left 
   expect grant(42, 1000) fails :not_written("/proc belongs to another pid namespace")
   expect io.read_text(entry) == "50000\n"
 }
+
+type Pid = Int where 1 <= it <= 1 << 22
+
+test "a slack is written exactly if /proc has the runner's own pids" (outer: List<Pid>, own: Pid)
+    with ProcFile = FakeProcFile {}, SlackEntry = Procfs {} {
+  // A process may happen to have the same pid in two namespaces.
+  pids = (outer + each([own], [own, own])).map(pid => Int(pid))
+  Fs.files[own_status] = status_with(pids)
+  _ = grant(42, 1000) catch _ {}
+  expect io.read_text(entry) == if pids.size == 1 { "1000\n" } else { "50000\n" }
+}
