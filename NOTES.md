@@ -20,6 +20,7 @@
 - A probe's timeout counts from when all have been told to go. It's only killed once the runner has then heard nothing from any probe for 50 ms. So a slow or stalled runner costs no probe its measurement, and one that overruns but finishes before it's killed is measured.
 - A probe is measured in full or not at all. The wakeups of one that failed or was killed aren't used.
 - A slack that reads back as any other value counts as not set. A real-time process's slack always counts as reading back 0, whatever its entry shows. So every probe fails if the runner has a real-time scheduling policy, which they inherit unless it's set to reset on fork.
+- If /proc belongs to another pid namespace than the runner's, no slack is written, and every probe fails.
 - Each slack is read back again once all the probes have slept. A probe whose slack has changed is reported as failed. A change that's undone before then isn't noticed.
 - A probe whose slack couldn't be set or read back is also logged on standard error.
 - Each probe takes four of the runner's descriptors. Those that don't fit are reported as failed, and the rest are still measured.

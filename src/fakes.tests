@@ -27,6 +27,15 @@ pub FakeEntries is SlackEntry {
   }
 }
 
+// Another program, which changes slacks behind the runner's back.
+pub port Meddler {
+  overwrite(pid: Int, nanos: Slack)
+}
+
+pub FakeEntries is Meddler {
+  fn overwrite(edit self, pid: Int, nanos: Slack) { @slacks[pid] = nanos }
+}
+
 // The result of a probe whose wakeups overshot by these amounts.
 pub fn measured(number: Int, slack: Slack, interval: Interval, overshoots: [Int]) -> ProbeResult {
   var sleeps = List<Sleep>(), now = 1_000_000_007

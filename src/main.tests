@@ -2,7 +2,7 @@
 import clock { FineClock, Timer }
 import unix { Process }
 import server/scenarios { CommandResult, run_command, start_command }
-import ./fakes { FakeEntries, default_slack }
+import ./fakes { FakeEntries, Meddler, default_slack }
 import ./slack { SlackEntry }
 import ./units { Slack }
 import ./probe/main as probe_program
@@ -31,7 +31,7 @@ FakeKernel is Kernel {
   fn sleep(edit self, pid: Int) -> Int {
     @sleeps.increment(pid)
     if @meddling is some(change) and @sleeps.get(pid) == change.nth {
-      if SlackEntry.slacks.get(pid) == change.from { _ = SlackEntry.write(pid, change.to) }
+      if SlackEntry.slacks.get(pid) == change.from { Meddler.overwrite(pid, change.to) }
     }
 
     slack = SlackEntry.slacks.get(pid) else default_slack
@@ -55,7 +55,7 @@ ProbeClock is Timer {
   }
 }
 
-with SlackEntry = FakeEntries {}, Kernel = FakeKernel {}
+with SlackEntry, Meddler = FakeEntries {}, Kernel = FakeKernel {}
 
 fn probe_main(_program: Str) -> u8 {
   with FineClock, Timer = ProbeClock {} { probe_program.main() }

@@ -5,7 +5,7 @@ import ./units { Slack }
 
 // A process's entry /proc/PID/timerslack_ns.
 pub port SlackEntry {
-  write(pid: Int, nanos: Slack) -> done | failed(Text)
+  write(pid: Int, nanos: Slack) within forever -> done | failed(Text)
   read(pid: Int) within forever -> holds(Int) | failed(Text)
 }
 
@@ -17,6 +17,10 @@ pub Procfs is SlackEntry {
   fn write(self, pid: Int, nanos: Slack) -> SlackEntry.write {
     claim before ProcFile.write_timer_slack(target, written) { target == pid and written == nanos }
     claim (result is :done) == (ProcFile.write_timer_slack returned _)
+    claim before ProcFile.write_timer_slack(_, _) { has_own_pids returned true }
+
+    is_ours = has_own_pids() catch e { return :failed("{e}") }
+    if not is_ours { return :failed("/proc belongs to another pid namespace") }
 
     ProcFile.write_timer_slack(pid, nanos) catch e { return :failed(e.message) }
     :done
@@ -32,6 +36,14 @@ pub Procfs is SlackEntry {
     policy = scheduling_policy(stat) else return :failed("its scheduling policy is unknown")
     :holds(if real_time_policies.has(policy) { 0 } else { nanos })
   }
+}
+
+// Whether /proc numbers processes as this one does. If not, /proc/PID is a stranger's. NSpid has a
+// pid for each namespace from that of /proc down to ours, and is missing if the kernel has none.
+fn has_own_pids() -> Bool {
+  status = io.read("/proc/self/status")
+  pids = status.split('\n').filter_map(line => line.strip_prefix("NSpid:"))
+  pids.all(listed => listed.words().count() == 1)
 }
 
 const real_time_policies = [1, 2, 6]  // SCHED_FIFO, SCHED_RR and SCHED_DEADLINE
@@ -71,6 +83,9 @@ pub fn grant(pid: Int, slack: Slack) {
   claim before SlackEntry.read(target) { target == pid and SlackEntry.write returned :done }
   claim succeeds == (last SlackEntry.read returned :holds(found) and found == slack)
 
-  if SlackEntry.write(pid, slack) is :failed(reason) { fail Refusal.not_written(reason) }
-  confirm(pid, slack)
+  match SlackEntry.write(pid, slack) {
+    :done => confirm(pid, slack)
+    :failed(reason) => fail Refusal.not_written(reason)
+    :timed_out | :canceled | :malformed => fail Refusal.not_written("the write didn't finish")
+  }
 }

@@ -93,6 +93,12 @@ test "a process whose policy can't be read is refused"
   expect grant(42, 1000) fails :not_read("no such file or folder")
 }
 
+test "a write that doesn't finish is refused"
+    with ProcFile = FakeProcFile {}, SlackEntry = Procfs {} {
+  SlackEntry.write.answer_next(each(:timed_out, :canceled, :malformed))
+  expect grant(42, 50_000) fails :not_written("the write didn't finish")
+}
+
 test "a read that doesn't finish is refused"
     with ProcFile = FakeProcFile {}, SlackEntry = Procfs {} {
   SlackEntry.read.answer_next(each(:timed_out, :canceled, :malformed))
@@ -115,4 +121,13 @@ test "a slack is written exactly if /proc has the runner's own pids" (outer: Lis
   Fs.files[own_status] = status_with(pids)
   _ = grant(42, 1000) catch _ {}
   expect io.read_text(entry) == if pids.size == 1 { "1000\n" } else { "50000\n" }
+}
+
+test "a kernel with no pid namespaces is fine, but a status that can't be read isn't"
+    with ProcFile = FakeProcFile {}, SlackEntry = Procfs {} {
+  io.remove(own_status)
+  expect grant(42, 1000) fails :not_written(`"/proc/self/status": no such file or folder`)
+
+  Fs.files[own_status] = copy "Name:\tmain\nPid:\t41\n".bytes
+  expect grant(42, 1000) succeeds
 }
