@@ -18,6 +18,9 @@ claim never uses SlackEntry.write except [sweep.run]
 claim never uses ProcFile except [SlackEntry.write]
 claim never uses sweep.run except [run_sweep]
 
+// Nothing else launches a process, so a plan that's refused launches none.
+claim never uses programs except [sweep.run]
+
 table exit_code(verdict: Verdict) -> u8 {
   :on_time    => 0
   :late       => 1
@@ -54,7 +57,9 @@ fn run_sweep(plan_file: Path) -> u8 {
 }
 
 fn main() -> u8 {
+  // A good command line is always swept.
   claim every run_sweep(_) returned code { result == code }
+  claim (cli.read returned _) == (run_sweep returned _)
 
   command = cli.read<Command>("slack-sweep") catch e { return cli.report(e) }
   match command {
