@@ -176,7 +176,7 @@ test "a probe whose slack is ignored is reported, and never sleeps" with scenari
 }
 
 test "a plan that's missing or wrong launches nothing" with scenarios {
-  scenarios.run(main, autostart: false, files: [("plan.json", `{"slacks": []}`)], () => {
+  with_plan(`{"slacks": []}`, () => {
     expect run_command("run x")
       == CommandResult { exit_code: 2, stderr: "slack-sweep: \"x\": no such file or folder\n" }
     expect run_command("run plan.json")
@@ -185,7 +185,7 @@ test "a plan that's missing or wrong launches nothing" with scenarios {
 }
 
 test "a wrong command line launches nothing" with scenarios {
-  scenarios.run(main, autostart: false, files: [("plan.json", plan_text)], () => {
+  with_plan(plan_text, () => {
     ran = run_command(each("", "run", "sweep plan.json", "run plan.json more", "probe 1000 1"))
     expect ran.exit_code == 2 and ran.stdout == ""
     expect ran.stderr.ends_with("(see --help)\n")
