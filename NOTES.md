@@ -2,6 +2,8 @@
 
 ## Open questions about the spec
 - **Which number is "the baseline delay"?** The spec doesn't name a statistic. We take the largest overshoot of any measured no-slack wakeup, over all intervals. So a flag means "later than scheduling alone ever was in this run", but one stall in a baseline probe can hide late wakeups elsewhere. A percentile would flag more, including some of the baseline's own wakeups.
+- **Should a healthy machine exit with 0?** It often doesn't. With k slacks, about k times in k + 1 the run's worst delay hits a probe outside the baseline, which is then flagged if it also used its slack. README.md's plan exited with 1 in 23 of 30 runs on an idle virtual machine. A margin on the delay, or more baseline probes, would make that rarer, and would also hide more.
+- **Should the baseline last as long as the sweep?** Every probe sleeps the same number of times, so those with no slack finish first, and don't see a later stall. They could keep sleeping until the last probe is done.
 - **What is "no slack"?** Linux takes a written 0 to mean "go back to the default", which is usually 50 µs. So baseline probes are granted 1 ns, the least that can be set.
 - **What if no baseline probe is measured?** We don't make up a delay. The report still shows the overshoots, and says that no wakeup could be judged.
 
@@ -12,6 +14,7 @@
 4. A wakeup is flagged exactly when its overshoot exceeds its granted slack plus the baseline delay.
 5. The baseline delay comes only from probes that were granted no slack.
 6. Every probe that was launched appears once in the report, as measured, failed or killed at its timeout.
+7. A sleeping probe does nothing else, and the runner doesn't poll for it, since that would be measured as delay.
 
 ## Other rules
 - Each sleep's deadline is the monotonic clock just before it, plus the interval. So one late wakeup doesn't make the next one late.
@@ -24,6 +27,7 @@
 - Each slack is read back again once all the probes have slept. A probe whose slack has changed is reported as failed. A change that's undone before then isn't noticed.
 - A probe whose slack couldn't be set or read back is also logged on standard error.
 - Each probe takes four of the runner's descriptors. Those that don't fit are reported as failed, and the rest are still measured.
+- A fraction of a nanosecond in a plan is dropped.
 - A planned slack of 0 or 1 ns is the baseline, and a value that's listed twice counts once.
 - A plan is refused if it has an unknown name, a slack or an interval of over 10^18 ns (31 years), a timeout under 1 ms, or more probes than Linux has pids.
 - Medians and percentiles go by nearest rank. A late wakeup's `excess_ns` is its overshoot minus its slack and the baseline delay.

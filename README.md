@@ -21,23 +21,23 @@ Building it needs a C compiler. The runner is `tmp/main`, and the program `tmp/p
 The report begins like this. A table of the late wakeups follows if there are any, and then a line for each probe.
 
     Probes: 16 measured, 0 failed, 0 killed
-    Baseline delay: 453617 ns, the largest overshoot with no slack (1 ns)
+    Baseline delay: 111789 ns, the largest overshoot with no slack (1 ns)
     Late wakeups: 0
 
     Overshoot by slack
     slack_ns  probes  wakeups  min_ns  median_ns    p99_ns    max_ns  late
-           1     4/4      200   10187      36054    271423    453617     0
-       50000     4/4      200   60387      87658    299335    319278     0
-     1000000     4/4      200  104630     921706   1217565   1338883     0
-    10000000     4/4      200  280653    9130048  10058203  10117625     0
+           1     4/4      200    6145      43547     85177    111789     0
+       50000     4/4      200   51461      90715    129264    135134     0
+     1000000     4/4      200   52715    1031717   1078153   1090846     0
+    10000000     4/4      200  201835    9072628  10091710  10097491     0
 
-`probes` is how many were measured, out of how many were planned. Probes compete for the CPUs, so thousands of them raise the baseline delay. On a noisy machine a stall can also hit a single wakeup, so run a sweep again before you blame slack.
+`probes` is how many were measured, out of how many were planned. Probes compete for the CPUs, so thousands of them raise the baseline delay. The run's worst delay can hit any probe, so a few late wakeups are common on a healthy machine. Look at their `excess_ns`, and run the sweep again, before you blame slack.
 
 | Exit code | Meaning |
 |-|-|
 | 0 | Every probe was measured, and no wakeup was late |
 | 1 | Every probe was measured, and some wakeup was late |
-| 2 | The plan or the command line is wrong |
+| 2 | The plan or the command line is wrong, or `main.foreign` is missing |
 | 3 | Some probe failed or was killed |
 | 4 | The report couldn't be written |
 
@@ -55,20 +55,21 @@ The report begins like this. A table of the late wakeups follows if there are an
 
 **Probes and exit codes**
 - Each probe has a number of its own, one result, and one row in the table of probes, which says whether it was measured, failed or killed. The three counts at the top agree with those rows.
-- Exit codes 0, 1 and 3 mean that the whole report was written. It's 3 exactly if a probe wasn't measured or there's no baseline delay, and otherwise 1 exactly if a wakeup was late. A sweep whose report can't be written exits with 4, and a plan that's refused exits with 2 and launches nothing.
+- A good command line runs the sweep, and then exit codes 0, 1 and 3 mean that the whole report was written. It's 3 exactly if a probe wasn't measured or there's no baseline delay, and otherwise 1 exactly if a wakeup was late. A sweep whose report can't be written exits with 4, and a plan that's refused exits with 2 and launches nothing.
 
 **Where the proofs stop**
+- They begin at `main`. Stet's runtime can end the program before that, and uses exit code 1 if it has too few descriptors to load the C function.
 - They take Linux's answers as given: the pids, the clock, and what /proc holds. If another program changes a probe's slack and puts it back before the sleeps are over, the runner doesn't notice.
-- The write to /proc is a short C function, src/proc_file.c. It's proved to be given the right pid and slack. It runs inside the program, so the proofs assume that it behaves.
+- The write to /proc is a short C function, src/proc_file.c. It's proved to be given the right pid and slack. It runs inside the runner, so the proofs assume that it behaves.
 - They follow each table's rows into the library function that lines up the columns, and its text into the output. That it prints every row is only tested, with up to 12,000 rows.
 - They don't say that a sweep ends, or that a healthy probe gets measured.
 
 ## What's only tested
 - Reading the plan, its limits, and which probes it calls for.
-- Reading a slack back from /proc, and recognizing a real-time process. A kernel that shows a slack for such a process is only simulated.
-- That "go" reaches the right process, that the probes start, sleep and report in step, passing the wake times to the runner, the timeouts, and telling a failed probe from a killed one.
+- Reading a slack back from /proc, and recognizing a real-time process or another pid namespace's /proc. Such a /proc is only simulated, and so is a kernel that shows a slack for a real-time process.
+- That each probe is started with its planned interval, that "go" reaches the right process, that the probes start, sleep and report in step, passing the wake times to the runner, the timeouts, and telling a failed probe from a killed one.
 - The table of overshoot by slack, the line that shows the baseline delay, the reasons for failures, the log, and the exit code for a wrong command line.
-- All that depends on Linux, by the scripts in test/. They watch the real system calls, run 1,000 probes, and look up slacks from 1 ns to 31 years while the probes sleep. They kill probes, freeze one until its wakeup is late, interrupt the runner and lose its report. They also run it under a real-time policy, and without CAP_SYS_NICE or enough descriptors. Most skip themselves if they aren't allowed to set a slack.
+- All that depends on Linux, by the scripts in test/. They watch the real system calls, run 1,000 probes, and look up slacks from 1 ns to 31 years while the probes sleep. They check that the probes and the runner are idle during the sleeps. They kill probes, change one's slack, freeze one until its wakeup is late, freeze and interrupt the runner, and lose its report. They also run it under a real-time policy, and without CAP_SYS_NICE, enough descriptors or the probe program. Most skip themselves if they aren't allowed to set a slack.
 
 ## What's checked at run time
 The arithmetic and indexes that the compiler couldn't prove safe, and that every probe has ended before its outcome is worked out. If such a check fails, the runner exits with 101 and there's no report.
