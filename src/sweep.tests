@@ -192,3 +192,10 @@ test "a report that's longer than a pipe is waited for, after a stall of the run
   probe = Probe { number: 1, slack: 10, interval: 1000, wakeups, timeout: 2s }
   expect run_with_stall([probe], at: 500ms, stall: 1m)[0] is :measured(_)
 }
+
+test "a stall just after the release doesn't use up a probe's time" {
+  // The first three end at once, and the last holds the release back until just before the stall.
+  behaviors: List<Behavior> = [:unreadable, :denied, :ignored, :works, :works, :works, :never_ready]
+  outcomes = run_with_stall(prepare(behaviors), at: 10s + 2ms * each(30..80), stall: 1100ms)
+  expect outcomes == behaviors.map(behavior => behavior.expected())
+}
