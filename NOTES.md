@@ -20,7 +20,7 @@
 - Each sleep's deadline is the monotonic clock just before it, plus the interval. So one late wakeup doesn't make the next one late.
 - No probe sleeps until all have started and been given their slack, and none reports or exits by itself until all have finished sleeping.
 - A probe is killed if it isn't ready 10 s after the last one was launched, or takes 10 s more than its timeout to send its report. Time spent waiting for other probes doesn't count.
-- A probe's timeout counts from when all have been told to go. It's only killed once the runner has then heard nothing from any probe for 50 ms. So a slow or stalled runner costs no probe its measurement, and one that overruns but finishes before it's killed is measured.
+- A probe's timeout starts within 40 ms after all have been told to go. It's only killed once the runner has then heard nothing from any probe for 40 ms. So a slow or stalled runner costs no probe its measurement, and one that overruns but finishes before it's killed is measured.
 - A probe is measured in full or not at all. The wakeups of one that failed or was killed aren't used.
 - A slack that reads back as any other value counts as not set. A real-time process's slack always counts as reading back 0, whatever its entry shows. So every probe fails if the runner has a real-time scheduling policy, which they inherit unless it's set to reset on fork.
 - If /proc belongs to another pid namespace than the runner's, no slack is written, and every probe fails.

@@ -17,7 +17,7 @@ const handshake_timeout = 10s
 // A probe that seems overdue may have finished while the runner was busy or stalled. So none is
 // killed until the runner has caught up, and heard nothing for this long. Children's own time
 // limits would kill it first.
-const lull = 50ms
+const lull = 40ms
 
 type Stage = starting | refused(reason: Text) | sleeping | reporting
 
@@ -104,8 +104,9 @@ fn kill_overdue(edit running: Children<Int>, edit launched: [Launched], elapsed:
 fn finish_stage(edit running: Children<Int>, edit launched: [Launched]) {
   claim only_news_differs(old launched, launched)
 
-  // No probe's time runs until what was queued for them all has been sent.
-  _ = collect(edit running, edit launched, 0s)
+  // No probe's time runs until what was queued for them all has been sent. A wait that has no time
+  // at all might not send it.
+  if launched.any(each => each.is_busy()) { _ = collect(edit running, edit launched, lull) }
   began = Clock.monotonic()
 
   for key in List.filled_by(launched.size, at => at).sorted_by(at => launched[at].timeout()) {
