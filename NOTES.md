@@ -1,11 +1,11 @@
 # Notes
 
 ## Open questions about the spec
-- **Which number is "the baseline delay"?** The spec doesn't name a statistic. We take the largest overshoot of any measured no-slack wakeup, over all intervals. So a flag means "later than scheduling alone ever was in this run", but one stall in a baseline probe can hide late wakeups elsewhere. A percentile would flag more, including some of the baseline's own wakeups.
-- **Should a healthy machine exit with 0?** It often doesn't. With k slacks, about k times in k + 1 the run's worst delay hits a probe outside the baseline, which is then flagged if it also used its slack. README.md's plan exited with 1 in 23 of 30 runs on an idle virtual machine. A margin on the delay, or more baseline probes, would make that rarer, and would also hide more.
-- **Should the baseline last as long as the sweep?** Every probe sleeps the same number of times, so those with no slack finish first, and don't see a later stall. They could keep sleeping until the last probe is done.
-- **What is "no slack"?** Linux takes a written 0 to mean "go back to the default", which is usually 50 µs. So baseline probes are granted 1 ns, the least that can be set.
-- **What if no baseline probe is measured?** We don't make up a delay. The report still shows the overshoots, and says that no wakeup could be judged.
+None. The owner has settled these:
+- **No slack is 1 ns.** Linux takes a written 0 to mean "go back to the default", which is usually 50 µs.
+- **With no measured baseline probe, nothing is judged,** and the exit code is 3. The report still shows the overshoots.
+- **The baseline delay is the largest overshoot with no slack,** over all intervals, with no margin. So a healthy machine may still exit with 1.
+- **Two limits stay as README.md gives them:** a slack that's changed and put back during the sleeps isn't noticed, and Stet's runtime exits with 1 if it has too few descriptors to start.
 
 ## Rules that must always hold
 1. No probe starts a timed sleep until its slack has been written and read back. The runner never changes that slack afterward.
