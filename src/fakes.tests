@@ -27,12 +27,14 @@ pub FakeEntries is SlackEntry {
   }
 }
 
-// Another program, which changes slacks behind the runner's back.
+// Another program, which reads and changes slacks behind the runner's back.
 pub port Meddler {
+  peek(pid: Int) -> Int
   overwrite(pid: Int, nanos: Slack)
 }
 
 pub FakeEntries is Meddler {
+  fn peek(self, pid: Int) -> Int { @slacks.get(pid) else default_slack }
   fn overwrite(edit self, pid: Int, nanos: Slack) { @slacks[pid] = nanos }
 }
 

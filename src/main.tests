@@ -1,8 +1,11 @@
 // These tests run the real main on a simulated machine.
 import clock { FineClock, Timer }
+import sim
+import tasks
 import unix { Process }
-import server/scenarios { CommandResult, run_command, start_command }
+import server/scenarios { CommandResult, HostProcess, run_command, start_command }
 import ./fakes { FakeEntries, Meddler, default_slack }
+import ./machine { FakeMachine, Freeze, Machine, MachineTimer, for_good }
 import ./slack { SlackEntry }
 import ./units { Slack }
 import ./probe/main as probe_program
@@ -55,7 +58,7 @@ ProbeClock is Timer {
   }
 }
 
-with SlackEntry, Meddler = FakeEntries {}, Kernel = FakeKernel {}
+with SlackEntry, Meddler = FakeEntries {}, Kernel = FakeKernel {}, Machine = FakeMachine {}
 
 fn probe_main(_program: Str) -> u8 {
   with FineClock, Timer = ProbeClock {} { probe_program.main() }
@@ -63,12 +66,14 @@ fn probe_main(_program: Str) -> u8 {
 
 const plan_text = `{"slacks": ["2us", "1ms"], "intervals": ["1ms", "5ms"], "wakeups": 2}`
 
-// Runs the scene on a machine that has the runner, its probe program and this plan.json.
-fn with_plan(source: Str, scene: fn()) {
+// Runs the scene on a machine that has the runner, this probe program and this plan.json.
+fn with_programs(source: Str, probe: concurrent fn(Str) -> u8, scene: fn()) {
   env: [Str] = ["STET_EXE_DIR=/opt/sweep"]
   files: List<(Str, [u8])> = [("plan.json", source)]
-  scenarios.run(main, false, settings: env, files: files, other_programs: probe_main, scene)
+  scenarios.run(main, false, settings: env, files: files, other_programs: probe, scene)
 }
+
+fn with_plan(source: Str, scene: fn()) { with_programs(source, probe_main, scene) }
 
 // Runs a whole sweep, with a process for each probe.
 fn with_sweep(source: Str, check: fn(CommandResult)) {
@@ -200,5 +205,38 @@ test "a lost report exits with 4, whatever its verdict" with scenarios {
     runner.close_output()
     expect runner.wait_for_exit(1m) == 4
     expect runner.stderr().ends_with("the report was lost: \"standard output\": it's closed\n")
+  })
+}
+
+fn timed_probe_main(_program: Str) -> u8 {
+  with Timer = MachineTimer {} { probe_program.main() }
+}
+
+// Starts a sweep on the machine where sleeps take time, and passes on its runner.
+fn with_timed_sweep(source: Str, scene: fn(HostProcess)) {
+  sim.set_max_delay(0ms)
+  with_programs(source, timed_probe_main, () => scene(start_command("run plan.json")))
+}
+
+fn outcomes(runner: HostProcess) -> List<Text> {
+  table = runner.stdout().cut_text("\nProbes\n").1 else panic("no report")
+  table.lines()[1..].map(row => row.words().list()[4..].join(" "))
+}
+
+// Lets this much more time pass, and says which of the probes that slept are still there.
+fn alive_after(time: Duration) -> List<Bool> {
+  _ = tasks.sleep(time)
+  Set.of(Machine.naps.map(nap => nap.pid)).keys().sorted().map(pid => Process.is_alive(pid))
+}
+
+test "a frozen probe is killed at its own timeout, and no other is" with scenarios {
+  Machine.freezes = [Freeze { slack: 1_000_000, interval: 1ms, at: 100ms, length: for_good }]
+  with_timed_sweep(`{"slacks": ["1ms"], "intervals": ["200ms", "1ms"]}`, runner => {
+    expect alive_after(10_600ms) == [true, true, true, true]
+    expect alive_after(200ms) == [true, true, true, false]
+    expect runner.wait_for_exit(9s) is none
+    expect runner.wait_for_exit(1s) == 3
+    expect outcomes(runner)
+      == ["measured", "measured", "measured", "killed: at its timeout of 10.6s"]
   })
 }

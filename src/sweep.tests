@@ -105,6 +105,20 @@ test "a stuck probe is killed when its time is up, and no sooner" {
   expect tenths_taken(stuck) == seconds * 10
 }
 
+type Seconds = Int where 1 <= it <= 20
+type FewTimeouts = List<Seconds> where it.size <= 6
+
+test "each slow probe is killed at its own timeout, in any order" (timeouts: FewTimeouts) {
+  sim.set_max_delay(0ms)
+
+  // Their sleeps take 10 s, and the half second keeps any timeout from tying with that.
+  var probes = prepare(List.filled(timeouts.size, Behavior.hangs))
+  for at, seconds in timeouts { probes[at].timeout = 1s * seconds + 500ms }
+  expect run(probes).map(result => result.outcome) == probes.map(probe => {
+    if probe.timeout < 10s { :killed(probe.timeout) } else { Behavior.works.expected() }
+  })
+}
+
 test "a probe whose slack wasn't set is stopped at once" {
   expect tenths_taken(each(Behavior.denied, Behavior.ignored, Behavior.unreadable)) == 0
 }
