@@ -240,3 +240,13 @@ test "a frozen probe is killed at its own timeout, and no other is" with scenari
       == ["measured", "measured", "measured", "killed: at its timeout of 10.6s"]
   })
 }
+
+const uneven_plan = `{"slacks": ["20ms"], "intervals": ["1ms"]}`
+
+test "a stall of the whole machine isn't blamed on slack" with scenarios {
+  Machine.freezes = [Freeze { at: 1s, length: 300ms }]
+  with_timed_sweep(uneven_plan, runner => {
+    expect runner.wait_for_exit(1m) == 0
+    expect runner.stdout().contains("\nBaseline delay: 300000000 ns")
+  })
+}
