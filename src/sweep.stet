@@ -1,7 +1,6 @@
 // Runs the probes in step: all of them start, then all sleep, and then all report. Starting and
 // ending a process takes far longer than a wakeup, and would otherwise be measured as delay.
 import children { Children }
-import clock
 import exec
 import logging
 import settings
@@ -26,7 +25,8 @@ type Launched {
   probe: Probe,
   pid: Int?,
   stage: Stage = :starting,
-  is_killed: Bool = false,  // at its stage's timeout
+  deadline: MonotonicTime? = none,  // for its stage, once its timeout has started
+  is_killed: Bool = false,          // at that deadline
   output: List<u8> = [],
   errors: List<u8> = [],
   status: exec.ExitStatus? = none,
@@ -42,6 +42,9 @@ fn Launched.is_waiting(self) -> Bool {
 }
 
 fn Launched.is_busy(self) -> Bool { @status is none and not @is_waiting() }
+
+// Whether it's at work on its stage, with its timeout running or about to start.
+fn Launched.is_timed(self) -> Bool { @is_busy() and not @is_killed }
 
 // How long it may take over its stage.
 fn Launched.timeout(self) -> Duration {
@@ -89,14 +92,44 @@ fn collect(edit running: Children<Int>, edit launched: [Launched], patience: Dur
   has_news
 }
 
-fn kill_overdue(edit running: Children<Int>, edit launched: [Launched], elapsed: Duration) {
+fn start_timeouts(edit running: Children<Int>, edit launched: [Launched]) {
+  claim only_news_differs(old launched, launched)
+
+  // No probe's time runs until what was queued for them all has been sent. A wait that has no time
+  // at all might not send it.
+  _ = collect(edit running, edit launched, lull)
+  now = Clock.monotonic()
+  for edit each in launched {
+    if each.deadline is none and each.is_timed() { each.deadline = now + each.timeout() }
+  }
+}
+
+fn kill_overdue(edit running: Children<Int>, edit launched: [Launched], now: MonotonicTime) {
   claim only_news_differs(old launched, launched)
 
   for key in 0..launched.size {
-    if launched[key].is_busy() and launched[key].timeout() <= elapsed {
+    if launched[key].is_timed() and launched[key].deadline is some(due) and due <= now {
       launched[key].is_killed = true
       running.stop(key)
     }
+  }
+}
+
+// Waits for news or for the next deadline, or kills the probes that are past theirs.
+fn watch(edit running: Children<Int>, edit launched: [Launched]) {
+  claim only_news_differs(old launched, launched)
+
+  var next = MonotonicTime.distant_future()
+  for each in launched {
+    if not each.is_timed() { continue }
+    next = min(next, each.deadline else return start_timeouts(edit running, edit launched))
+  }
+
+  now = Clock.monotonic()
+  if now < next {
+    _ = collect(edit running, edit launched, next - now)
+  } else if not collect(edit running, edit launched, lull) {
+    kill_overdue(edit running, edit launched, now)
   }
 }
 
@@ -104,23 +137,7 @@ fn kill_overdue(edit running: Children<Int>, edit launched: [Launched], elapsed:
 fn finish_stage(edit running: Children<Int>, edit launched: [Launched]) {
   claim only_news_differs(old launched, launched)
 
-  // No probe's time runs until what was queued for them all has been sent. A wait that has no time
-  // at all might not send it.
-  if launched.any(each => each.is_busy()) { _ = collect(edit running, edit launched, lull) }
-  began = Clock.monotonic()
-
-  for key in List.filled_by(launched.size, at => at).sorted_by(at => launched[at].timeout()) {
-    while launched[key].is_busy() and not launched[key].is_killed {
-      elapsed = clock.since(began)
-      if elapsed < launched[key].timeout() {
-        _ = collect(edit running, edit launched, launched[key].timeout() - elapsed)
-      } else if not collect(edit running, edit launched, lull) {
-        kill_overdue(edit running, edit launched, elapsed)
-      }
-    }
-  }
-
-  while launched.any(each => each.is_busy()) { _ = collect(edit running, edit launched, forever) }
+  while launched.any(each => each.is_busy()) { watch(edit running, edit launched) }
 }
 
 fn Launched.refuse(edit self, edit running: Children<Int>, key: Int, pid: Int, reason: Text) {
@@ -133,6 +150,7 @@ fn Launched.refuse(edit self, edit running: Children<Int>, key: Int, pid: Int, r
     ("reason", "{reason}"),
   ])
   @stage = :refused(reason)
+  @deadline = none
   running.stop(key)
 }
 
@@ -153,6 +171,7 @@ fn Launched.release(edit self, edit running: Children<Int>, key: Int) {
   // If the probe has died, this goes nowhere, and its exit status tells why.
   _ = running.send(key, protocol.go_line)
   @stage = :sleeping
+  @deadline = none
 }
 
 fn Launched.ask_for_report(edit self, edit running: Children<Int>, key: Int) {
@@ -168,6 +187,7 @@ fn Launched.ask_for_report(edit self, edit running: Children<Int>, key: Int) {
 
   running.close(key)
   @stage = :reporting
+  @deadline = none
 }
 
 fn describe_end(status: exec.ExitStatus) -> Text {
