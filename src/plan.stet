@@ -1,10 +1,7 @@
 // A sweep plan, and the probes that it calls for.
 import json { Json }
 import time { NanoDuration }
-import ./units { Count, Interval, Slack, max_nanos, no_slack }
-
-// Linux can't have more processes than this (PID_MAX_LIMIT).
-const max_probes = 1 << 22
+import ./units { Count, Interval, Slack, max_nanos, max_pid, no_slack }
 
 type PlannedSlack = NanoDuration where 0 <= it.ns <= max_nanos, "must be from 0 to 31 years"
 
@@ -65,7 +62,7 @@ fn Plan.distinct_intervals(self) -> List<Interval> {
 fn Plan.expand(self) -> List<Probe> {
   slacks = @distinct_slacks()
   intervals = @distinct_intervals()
-  if @probes > max_probes / slacks.size / intervals.size { fail TooManyProbes {} }
+  if @probes > max_pid / slacks.size / intervals.size { fail TooManyProbes {} }
 
   var probes = List<Probe>()
   for _ in 0..@probes {

@@ -1,5 +1,6 @@
 import glue
 import system { FakeDisk }
+import ./units { Pid }
 
 // The real provider runs in these tests, over a /proc that's a fake disk.
 const entry = "/proc/42/timerslack_ns"
@@ -111,8 +112,6 @@ test "a /proc from another pid namespace is refused, and its process 42 is left 
   expect grant(42, 1000) fails :not_written("/proc belongs to another pid namespace")
   expect io.read_text(entry) == "50000\n"
 }
-
-type Pid = Int where 1 <= it <= 1 << 22
 
 test "a slack is written exactly if /proc has the runner's own pids" (outer: List<Pid>, own: Pid)
     with ProcFile = FakeProcFile {}, SlackEntry = Procfs {} {

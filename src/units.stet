@@ -13,6 +13,11 @@ pub type Interval = Int where 1000 <= it <= max_nanos and it % 1000 == 0
 
 pub type Count = Int where it >= 1
 
+// Linux can't have more processes than this (PID_MAX_LIMIT).
+pub const max_pid = 1 << 22
+
+pub type Pid = Int where 1 <= it <= max_pid
+
 // A reading of the monotonic clock.
 pub type Instant = Int where 0 <= it <= 1 << 62
 

@@ -3,17 +3,26 @@
 import cli
 import io
 import /src/probe
-import /src/units { Count, Interval }
+import /src/units { Count, Interval, Pid }
 
 claim never uses programs
 
 // Is one of the sleeping processes that slack-sweep starts.
-data Arguments { interval_ns: Interval, wakeups: Count }
+data Arguments {
+  interval_ns: Interval,
+  wakeups: Count,
+  runner: Pid?,  // then go on sleeping for as long as this runner holds its lock
+}
 
-Arguments is cli.Cli { interval_ns as "INTERVAL_NS", wakeups as "WAKEUPS" }
+Arguments is cli.Cli {
+  interval_ns as "INTERVAL_NS", wakeups as "WAKEUPS", runner as "--runner PID"
+}
 
 pub fn main() -> u8 {
   arguments = cli.read<Arguments>("probe") catch e { return cli.report(e) }
-  probe.run(arguments.interval_ns, arguments.wakeups) catch e { return io.report(1, "probe: {e}") }
+  probe.run(arguments.interval_ns, arguments.wakeups, arguments.runner) catch e {
+    return io.report(1, "probe: {e}")
+  }
+
   0
 }
