@@ -12,14 +12,20 @@ None. The owner has settled these:
 2. A probe whose slack couldn't be set is reported, and is never measured.
 3. Overshoot is the wake time minus the intended deadline, in whole nanoseconds.
 4. A wakeup is flagged exactly when its overshoot exceeds its granted slack plus the baseline delay.
-5. The baseline delay comes only from probes that were granted no slack.
+5. The baseline delay counts every wakeup of every measured probe that was granted no slack, and no other.
 6. Every probe that was launched appears once in the report, as measured, failed or killed at its timeout.
-7. A sleeping probe does nothing else, and the runner doesn't poll for it, since that would be measured as delay.
+7. A sleeping probe does nothing else, and the runner doesn't poll for it, since that would be measured as delay. A baseline probe may check whether to stop, before an extra sleep and outside the timed span.
+8. No measured baseline probe stops sleeping while a probe with slack is still sleeping.
+9. Every sweep ends, and no probe is killed for another's slowness.
 
 ## Other rules
 - Each sleep's deadline is the monotonic clock just before it, plus the interval. So one late wakeup doesn't make the next one late.
 - No probe sleeps until all have started and been given their slack, and none reports or exits by itself until all have finished sleeping.
-- A probe is killed if it isn't ready 10 s after the last one was launched, or takes 10 s more than its timeout to send its report. Time spent waiting for other probes doesn't count.
+- Baseline probes are due to stop once the runner has heard that every probe with slack has finished its sleeps, failed or been killed. So they take more extra sleeps if the runner is stalled then.
+- A baseline probe's timeout covers its planned sleeps, and doesn't run during the extra ones. It starts again once the probe has taken its planned sleeps and is due to stop.
+- A baseline probe prints one line when its planned sleeps are over, outside any timed span, since the runner couldn't otherwise tell a frozen one from one in its extra sleeps.
+- Baseline probes sleep on while the runner holds an advisory lock on one byte of /proc/version. They fail if that file can't be opened or locked, and are killed if another program keeps that byte locked.
+- A probe is killed if it isn't ready 10 s after the last one was launched, or takes 10 s more than its timeout to send its report. A baseline probe has that long for each piece of its report, which extra wakeups can make any length. Time spent waiting for other probes doesn't count.
 - A probe's timeout starts within 40 ms after all have been told to go. It's only killed once the runner has then heard nothing from any probe for 40 ms. So a slow or stalled runner costs no probe its measurement, and one that overruns but finishes before it's killed is measured.
 - A probe is measured in full or not at all. The wakeups of one that failed or was killed aren't used.
 - A slack that reads back as any other value counts as not set. A real-time process's slack always counts as reading back 0, whatever its entry shows. So every probe fails if the runner has a real-time scheduling policy, which they inherit unless it's set to reset on fork.

@@ -58,10 +58,25 @@ ProbeClock is Timer {
   }
 }
 
+// Only a baseline probe's sleeps take any of the machine's time. So the others are over first, and
+// it takes no extra ones.
+data SlowBaseline {}
+
+SlowBaseline is Timer {
+  forward sleep
+  fn block_core(self, time: Duration) {
+    Timer.block_core(time)
+    is_baseline = Env.args().size == 3  // Its slack may have been meddled with.
+    if is_baseline { sim.block_core(1s) }
+  }
+}
+
 with SlackEntry, Meddler = FakeEntries {}, Kernel = FakeKernel {}, Machine = FakeMachine {}
 
 fn probe_main(_program: Str) -> u8 {
-  with FineClock, Timer = ProbeClock {} { probe_program.main() }
+  with FineClock, Timer = ProbeClock {} {
+    with Timer = SlowBaseline {} { probe_program.main() }
+  }
 }
 
 const plan_text = `{"slacks": ["2us", "1ms"], "intervals": ["1ms", "5ms"], "wakeups": 2}`
@@ -69,7 +84,7 @@ const plan_text = `{"slacks": ["2us", "1ms"], "intervals": ["1ms", "5ms"], "wake
 // Runs the scene on a machine that has the runner, this probe program and this plan.json.
 fn with_programs(source: Str, probe: concurrent fn(Str) -> u8, scene: fn()) {
   env: [Str] = ["STET_EXE_DIR=/opt/sweep"]
-  files: List<(Str, [u8])> = [("plan.json", source)]
+  files: List<(Str, [u8])> = [("plan.json", source), ("/proc/version", "Linux")]
   scenarios.run(main, false, settings: env, files: files, other_programs: probe, scene)
 }
 
@@ -307,5 +322,28 @@ test "the baseline sleeps just as long as any probe with slack" (
     row = slack_row(runner, "1")
     expect [row[2], row[6]] == ["{overshoots.size}", "{delay}"]
     expect runner.stdout().contains("\nBaseline delay: {delay} ns")
+  })
+}
+
+fn wakeups_with(runner: HostProcess, slack: Str) -> Text { copy slack_row(runner, slack)[2] }
+
+test "the baseline has as many wakeups as fill the sweep" with scenarios {
+  // The other probe is done at 99 × 22 = 2178 ms, in the baseline's 436th sleep.
+  with_timed_sweep(`{"slacks": ["17ms"], "intervals": ["5ms"], "wakeups": 99}`, runner => {
+    expect runner.wait_for_exit(1m) == 0
+    expect [wakeups_with(runner, "1"), wakeups_with(runner, "17000000")] == ["436", "99"]
+  })
+}
+
+test "with no slack to try, the baseline takes just its planned wakeups" with scenarios {
+  with_timed_sweep(`{"slacks": [], "intervals": ["1ms", "20ms"], "wakeups": 10}`, runner => {
+    expect runner.wait_for_exit(1m) == 0 and wakeups_with(runner, "1") == "20"
+  })
+}
+
+test "the baseline doesn't wait for a probe whose slack was refused" with scenarios {
+  SlackEntry.denied = [20_000_000]
+  with_timed_sweep(uneven_plan, runner => {
+    expect runner.wait_for_exit(1m) == 3 and wakeups_with(runner, "1") == "100"
   })
 }

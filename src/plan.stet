@@ -28,6 +28,8 @@ pub data Probe {
   timeout: Duration,  // counts from when it's released
 }
 
+pub fn Probe.is_baseline(self) -> Bool { @slack == no_slack }
+
 pub data TooManyProbes {}
 
 TooManyProbes is Shown {

@@ -5,10 +5,12 @@ import exec
 import logging
 import settings
 import tasks
+import unix { Process }
 import ./plan { Probe }
 import ./probe as protocol
 import ./results { Outcome, ProbeResult }
 import ./slack { SlackEntry }
+import ./sweep_lock { SweepLock }
 
 // How long a probe has to say that it's ready, once the last one has been launched.
 const handshake_timeout = 10s
@@ -18,7 +20,12 @@ const handshake_timeout = 10s
 // limits would kill it first.
 const lull = 40ms
 
-type Stage = starting | refused(reason: Text) | sleeping | reporting
+type Stage =
+  | starting
+  | refused(reason: Text)
+  | sleeping  // It's waiting once it has taken its planned sleeps, though a baseline probe goes on.
+  | stopping  // This is a baseline probe, and no probe with slack is sleeping any more.
+  | reporting
 
 // A probe's process. Its position in the sweep's list is its key among the children.
 type Launched {
@@ -36,7 +43,8 @@ type Launched {
 fn Launched.is_waiting(self) -> Bool {
   @status is none and not @is_killed and match @stage {
     :starting => @output == protocol.ready_line.bytes
-    :sleeping => @output.strip_prefix(protocol.ready_line) == protocol.done_line.bytes
+    :sleeping => protocol.after_planned(@output) is not none
+    :stopping => protocol.after_extra(@output) is not none
     :refused(_) | :reporting => false
   }
 }
@@ -50,15 +58,34 @@ fn Launched.is_timed(self) -> Bool { @is_busy() and not @is_killed }
 fn Launched.timeout(self) -> Duration {
   match @stage {
     :starting | :refused(_) => handshake_timeout
-    :sleeping => @probe.timeout
+    :sleeping | :stopping => @probe.timeout
     :reporting => @probe.timeout + handshake_timeout  // A longer run has a longer report.
   }
+}
+
+fn Launched.sleeps_with_slack(self) -> Bool {
+  not @probe.is_baseline() and @stage is :sleeping and @is_timed()
+}
+
+fn Launched.hear(edit self, take bytes: List<u8>) {
+  @output.append(bytes)
+
+  // Extra sleeps never use up a baseline probe's time. Its timeout starts again once its planned
+  // sleeps are over, and with each piece of its report, which they can make any length.
+  if @probe.is_baseline() { @deadline = none }
 }
 
 fn launch(edit running: Children<Int>, key: Int, probe: Probe) -> Launched {
   options = exec.Start { input: :pipe, output: :pipe, error: :pipe, input_permit: exec.any_input() }
   program = settings.program("STET_EXE_DIR/probe") else panic("the runtime sets STET_EXE_DIR")
-  started = exec.start("{program} {Int(probe.interval)} {Int(probe.wakeups)}", options)
+  (interval, wakeups) = (Int(probe.interval), Int(probe.wakeups))
+  command: Command = if probe.is_baseline() {
+    "{program} {interval} {wakeups} {Process.pid()}"
+  } else {
+    "{program} {interval} {wakeups}"
+  }
+
+  started = exec.start(command, options)
   pid = if started is :started(child) { Exec.pid(child) } else { none }
   if not running.add(key, started) { panic("each probe has its own key") }
 
@@ -82,7 +109,7 @@ fn collect(edit running: Children<Int>, edit launched: [Launched], patience: Dur
   while running.next() is some(event) {
     has_news = true
     match take event {
-      :output(key, bytes) => launched[key].output.append(bytes)
+      :output(key, bytes) => launched[key].hear(bytes)
       :error(key, bytes) => launched[key].errors.append(bytes)
       :exited(key, ended) => launched[key].status = ended.status
       :writable(_) => {}
@@ -204,14 +231,22 @@ fn describe_end(status: exec.ExitStatus) -> Text {
 
 fn Launched.outcome(self) -> Outcome {
   claim if @stage is :refused(_) { result is :failed(_) }
-  claim if result is :measured(sleeps) { @stage is :reporting and sleeps.size == @probe.wakeups }
+  claim if result is :measured(sleeps) {
+    @stage is :reporting
+      and if @probe.slack == 1 {
+        sleeps.size >= @probe.wakeups
+      } else {
+        sleeps.size == @probe.wakeups
+      }
+  }
 
   if @stage is :refused(reason) { return :failed(reason) }
   if @is_killed { return :killed(@timeout()) }
 
   status = @status else panic("every probe has ended")
   if @stage is :reporting and status is :exited(0) {
-    if protocol.parse_report(@output, @probe.wakeups) is some(sleeps) { return :measured(sleeps) }
+    report = protocol.parse_report(@output, @probe.wakeups, @probe.is_baseline())
+    if report is some(sleeps) { return :measured(sleeps) }
   }
 
   ending = describe_end(status)
@@ -219,7 +254,7 @@ fn Launched.outcome(self) -> Outcome {
   :failed(if complaint.is_empty() { ending } else { "{ending}: {complaint}" })
 }
 
-spec fn is_released(each: Launched) -> Bool { each.stage is :sleeping | :reporting }
+spec fn is_released(each: Launched) -> Bool { each.stage is :sleeping | :stopping | :reporting }
 
 // These are the same probes, and any that has been released meanwhile was granted its slack.
 spec fn only_granted_advance(earlier: [Launched], later: [Launched]) -> Bool {
@@ -278,6 +313,18 @@ fn release_all(edit running: Children<Int>, edit launched: [Launched]) {
     if launched[key].is_waiting() { launched[key].release(edit running, key) }
   }
 
+  while launched.any(each => each.sleeps_with_slack()) { watch(edit running, edit launched) }
+}
+
+// If no probe with slack was released, "go" is still queued, so there will be no extra sleep.
+fn stop_baseline(edit running: Children<Int>, edit launched: [Launched], take lock: SweepLock?) {
+  claim only_granted_advance(old launched, launched)
+
+  _ = take lock
+  for edit each in launched {
+    if each.probe.is_baseline() and each.stage is :sleeping { each.stage = :stopping }
+  }
+
   finish_stage(edit running, edit launched)
 }
 
@@ -285,7 +332,7 @@ fn gather_reports(edit running: Children<Int>, edit launched: [Launched]) {
   claim only_granted_advance(old launched, launched)
 
   for key in 0..launched.size {
-    if launched[key].stage is :sleeping and launched[key].is_waiting() {
+    if launched[key].stage is :sleeping | :stopping and launched[key].is_waiting() {
       launched[key].ask_for_report(edit running, key)
     }
   }
@@ -302,6 +349,14 @@ fn results_of(launched: [Launched]) -> List<ProbeResult> {
   }
 
   launched.map(each => ProbeResult { probe: each.probe, pid: each.pid, outcome: each.outcome() })
+}
+
+// Without the lock, each baseline probe fails as it starts, and the others are still measured.
+fn hold_lock() -> SweepLock? {
+  sweep_lock.hold(Process.pid()) catch e {
+    logging.warn("the baseline won't be measured", [("reason", "{e}")])
+    none
+  }
 }
 
 pub fn run(probes: [Probe]) -> List<ProbeResult> {
@@ -324,9 +379,11 @@ pub fn run(probes: [Probe]) -> List<ProbeResult> {
   claim never uses Children.close except [Launched.ask_for_report]
   claim never uses Children.set_time_limit
 
+  lock = hold_lock()
   var running = Children<Int>.new(max_queued_bytes: protocol.go_line.size)
   var launched = launch_all(edit running, probes)
   release_all(edit running, edit launched)
+  stop_baseline(edit running, edit launched, lock)
   gather_reports(edit running, edit launched)
   prove every each in launched {
     not is_released(each) or was_granted(each.pid, each.probe.slack)

@@ -1,8 +1,9 @@
 // The probes here are scripts. main.tests runs real ones.
 import exec { FakeExec, FakeStreams, Script, ScriptStep, Scripts }
 import sim
-import system { FakeEnv, FakeLog }
+import system { FakeDisk, FakeEnv, FakeLog }
 import tasks
+import unix { FakeProcess }
 import ./fakes { FakeEntries }
 import ./probe { Sleep }
 import ./slack { SlackEntry }
@@ -10,6 +11,13 @@ import ./slack { SlackEntry }
 with Exec, Scripts = FakeExec.new(), Net = FakeStreams.new()
 with SlackEntry = FakeEntries {}, Log = FakeLog.new()
 with Env = FakeEnv { vars: Map.of_pairs([("STET_EXE_DIR", "/opt/sweep")]) }
+with Process = FakeProcess {}, Fs, Disk, FileInfo, FileControl = disk_with_proc()
+
+fn disk_with_proc() -> FakeDisk {
+  var disk = FakeDisk.new()
+  disk.files["/proc/version"] = []
+  disk
+}
 
 table Behavior  | slack: Int {
   works         | 10

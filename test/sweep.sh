@@ -16,8 +16,10 @@ delay=$(awk '/^Baseline delay:/ { print $3 }' out)
 late=$(rows 'Late wakeups' | wc -l)
 [ "$code" = "$((late > 0))" ] || die "exit code $code with $late late wakeups"
 
+# The baseline probes that sleep for 20 ms go on while others sleep for 50.
 rows 'Overshoot by slack' | awk -v delay="$delay" '
-  $3 != 5000 || $4 < 0 || ($1 == 1 && $7 != delay) || ($7 > $1 + delay) != ($8 > 0) { exit 1 }
+  ($1 == 1 ? $3 <= 5000 : $3 != 5000) { exit 1 }
+  $4 < 0 || ($1 == 1 && $7 != delay) || ($7 > $1 + delay) != ($8 > 0) { exit 1 }
   END { if (NR != 4) exit 1 }' || die "a slack's row is wrong"
 rows 'Late wakeups' | awk -v delay="$delay" '$5 <= $2 + delay { exit 1 }' ||
   die "a wakeup was flagged within its limit"

@@ -15,7 +15,7 @@ data Arguments {
 }
 
 Arguments is cli.Cli {
-  interval_ns as "INTERVAL_NS", wakeups as "WAKEUPS", runner as "--runner PID"
+  interval_ns as "INTERVAL_NS", wakeups as "WAKEUPS", runner as "RUNNER_PID"
 }
 
 pub fn main() -> u8 {

@@ -62,7 +62,7 @@ test "a baseline probe sleeps until its own runner's lock is gone" with scenario
   with_proc(() => {
     lock = sweep_lock.hold(42)
     _other_sweeps = [sweep_lock.hold(41), sweep_lock.hold(43)]
-    child = start_command("10000000 3 --runner 42")
+    child = start_command("10000000 3 42")
     child.type_text("go\n")
     expect child.wait_for_exit(held_for) is none
 
@@ -78,14 +78,14 @@ test "a baseline probe sleeps until its own runner's lock is gone" with scenario
 
 test "a baseline probe that can't see its runner's lock is never ready" with scenarios {
   with_proc(() => {
-    expect run_command("2000000 3 --runner 42", input: "go\n")
+    expect run_command("2000000 3 42", input: "go\n")
       == CommandResult { exit_code: 1, stderr: "probe: the runner doesn't hold its lock\n" }
   })
 }
 
 test "a wrong command line is refused" with scenarios {
   scenarios.run(main, autostart: false, () => {
-    ran = run_command(each("", "1500 1", "1000 0", "1000 1 --runner 0"))
+    ran = run_command(each("", "1500 1", "1000 0", "1000 1 0"))
     expect ran.exit_code == 2 and ran.stdout == ""
     expect ran.stderr.ends_with("(see --help)\n")
   })
