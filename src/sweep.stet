@@ -100,11 +100,29 @@ spec fn only_news_differs(earlier: [Launched], later: [Launched]) -> Bool {
   }
 }
 
-// Waits up to this long for news from any probe, and notes it. Returns whether there was any.
-fn collect(edit running: Children<Int>, edit launched: [Launched], patience: Duration) -> Bool {
+// Waits up to this long for news from any probe, and notes it.
+fn collect(edit running: Children<Int>, edit launched: [Launched], patience: Duration) {
   claim only_news_differs(old launched, launched)
 
   tasks.limit_waits(patience, () => running.wait())
+  _ = note_news(edit running, edit launched)
+}
+
+// Cancels the wait after a lull.
+fn until_lull(wait: fn()) { tasks.limit_waits(lull, wait) }
+
+// Sends what's queued, and notes any news that has come or comes within a lull. Returns whether
+// there was any.
+fn catch_up(edit running: Children<Int>, edit launched: [Launched]) -> Bool {
+  claim only_news_differs(old launched, launched)
+
+  until_lull(() => running.wait())
+  note_news(edit running, edit launched)
+}
+
+fn note_news(edit running: Children<Int>, edit launched: [Launched]) -> Bool {
+  claim only_news_differs(old launched, launched)
+
   var has_news = false
   while running.next() is some(event) {
     has_news = true
@@ -124,7 +142,7 @@ fn start_timeouts(edit running: Children<Int>, edit launched: [Launched]) {
 
   // No probe's time runs until what was queued for them all has been sent. A wait that has no time
   // at all might not send it.
-  _ = collect(edit running, edit launched, lull)
+  _ = catch_up(edit running, edit launched)
   now = Clock.monotonic()
   for edit each in launched {
     if each.deadline is none and each.is_timed() { each.deadline = now + each.timeout() }
@@ -154,8 +172,8 @@ fn watch(edit running: Children<Int>, edit launched: [Launched]) {
 
   now = Clock.monotonic()
   if now < next {
-    _ = collect(edit running, edit launched, next - now)
-  } else if not collect(edit running, edit launched, lull) {
+    collect(edit running, edit launched, next - now)
+  } else if not catch_up(edit running, edit launched) {
     kill_overdue(edit running, edit launched, now)
   }
 }
@@ -297,7 +315,7 @@ fn launch_all(edit running: Children<Int>, probes: [Probe]) -> List<Launched> {
 
     // Children takes one more descriptor for a child at its next wait. If later probes had used
     // them up, it would poll for that child all through the sleeps.
-    if launched[key].pid is not none { _ = collect(edit running, edit launched, 0s) }
+    if launched[key].pid is not none { collect(edit running, edit launched, 0s) }
   }
 
   finish_stage(edit running, edit launched)

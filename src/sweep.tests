@@ -221,3 +221,15 @@ test "a stall just after the release doesn't use up a probe's time" {
   outcomes = run_with_stall(prepare(behaviors), at: 10s + 2ms * each(30..80), stall: 1100ms)
   expect outcomes == behaviors.map(behavior => behavior.expected())
 }
+
+// The runtime may give other tasks a turn before a wait has polled, and a stall may come with it.
+test "a stall before the pipes are polled doesn't pass for a lull" (first: Tenths, second: Tenths) {
+  until_lull(() => {
+    for stall in [first, second] {
+      sim.block_core(100ms * stall)
+      _ = tasks.yield_now()
+    }
+
+    expect not tasks.is_canceled()
+  })
+}
