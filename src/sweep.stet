@@ -108,8 +108,15 @@ fn collect(edit running: Children<Int>, edit launched: [Launched], patience: Dur
   _ = note_news(edit running, edit launched)
 }
 
-// Cancels the wait after a lull.
-fn until_lull(wait: fn()) { tasks.limit_waits(lull, wait) }
+// Cancels the wait after a lull. One time limit could run out in a stall, before the wait has even
+// polled. So the lull is several sleeps, and the wait gets a turn during each.
+fn until_lull(wait: fn()) {
+  tasks.cancel_when(wait, () => {
+    for _ in 0..4 {
+      if tasks.sleep(lull / 4) is not :woke { break }
+    }
+  })
+}
 
 // Sends what's queued, and notes any news that has come or comes within a lull. Returns whether
 // there was any.
