@@ -25,6 +25,7 @@ None. The owner has settled these:
 - A baseline probe's timeout covers its planned sleeps, and doesn't run during the extra ones. It starts again once the probe has taken its planned sleeps and is due to stop.
 - A baseline probe prints one line when its planned sleeps are over, outside any timed span, since the runner couldn't otherwise tell a frozen one from one in its extra sleeps.
 - Baseline probes sleep on while the runner holds an advisory lock on one byte of /proc/version. They fail if that file can't be opened or locked, and are killed if another program keeps that byte locked.
+- While the probes sleep, the runner has a nice value of -20, so that baseline probes which fill the CPUs can't keep it from stopping them. The probes keep the value that it was started with.
 - A probe is killed if it isn't ready 10 s after the last one was launched, or takes 10 s more than its timeout to send its report. A baseline probe has that long for each piece of its report, which extra wakeups can make any length. Time spent waiting for other probes doesn't count.
 - A probe's timeout starts within 40 ms after all have been told to go. It's only killed once the runner has then heard nothing from any probe for 40 ms. So a slow or stalled runner costs no probe its measurement, and one that overruns but finishes before it's killed is measured.
 - A probe is measured in full or not at all. The wakeups of one that failed or was killed aren't used.

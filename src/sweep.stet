@@ -5,7 +5,7 @@ import exec
 import logging
 import settings
 import tasks
-import unix { Process }
+import unix { Process, ProcessControl }
 import ./plan { Probe }
 import ./probe as protocol
 import ./results { Outcome, ProbeResult }
@@ -19,6 +19,8 @@ const handshake_timeout = 10s
 // killed until the runner has caught up, and heard nothing for this long. Children's own time
 // limits would kill it first.
 const lull = 40ms
+
+type Priority = Int where -20 <= it <= 19
 
 type Stage =
   | starting
@@ -384,6 +386,15 @@ fn hold_lock() -> SweepLock? {
   }
 }
 
+// Baseline probes can fill every CPU until they're stopped, and would starve the runner that has to
+// stop them. Returns the priority that it had. Without CAP_SYS_NICE this does nothing, but then no
+// probe is released either.
+fn raise_priority() -> Priority? {
+  :ok(usual) = Process.priority() else return none
+  _ = ProcessControl.nice(-20)
+  Priority.of(usual)
+}
+
 pub fn run(probes: [Probe]) -> List<ProbeResult> {
   // Each probe has one result, in the plan's order.
   claim result.size == probes.size
@@ -407,8 +418,13 @@ pub fn run(probes: [Probe]) -> List<ProbeResult> {
   lock = hold_lock()
   var running = Children<Int>.new(max_queued_bytes: protocol.go_line.size)
   var launched = launch_all(edit running, probes)
+
+  // This comes after the launch, so that the probes don't inherit it.
+  usual_priority = raise_priority()
   release_all(edit running, edit launched)
   stop_baseline(edit running, edit launched, lock)
+  if usual_priority is some(usual) { _ = ProcessControl.nice(usual) }
+
   gather_reports(edit running, edit launched)
   prove every each in launched {
     not is_released(each) or was_granted(each.pid, each.probe.slack)

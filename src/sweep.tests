@@ -11,7 +11,8 @@ import ./slack { SlackEntry }
 with Exec, Scripts = FakeExec.new(), Net = FakeStreams.new()
 with SlackEntry = FakeEntries {}, Log = FakeLog.new()
 with Env = FakeEnv { vars: Map.of_pairs([("STET_EXE_DIR", "/opt/sweep")]) }
-with Process = FakeProcess {}, Fs, Disk, FileInfo, FileControl = disk_with_proc()
+with Process, ProcessControl = FakeProcess {}
+with Fs, Disk, FileInfo, FileControl = disk_with_proc()
 
 fn disk_with_proc() -> FakeDisk {
   var disk = FakeDisk.new()
@@ -164,6 +165,15 @@ test "no probe is told to go until every slack has been read back" {
   expect before Scripts.put(_, _) {
     SlackEntry.read.calls.count(call => call.result is not none) == 3
   }
+}
+
+test "the runner's priority is raised just while its probes sleep" {
+  _ = ProcessControl.nice(5)
+  _ = run(prepare([:works, :works]))
+  expect ProcessControl.nice.calls.map(call => call.args.n) == [5, -20, 5]
+  expect before Exec.spawn(_, _) { ProcessControl.nice.calls.size == 1 }
+  expect before Scripts.put(_, _) { ProcessControl.nice.calls.size == 2 }
+  expect before Scripts.shut(_, _) { ProcessControl.nice.calls.size == 3 }
 }
 
 // Runs a sweep in which the runner stalls once, while its probes carry on.
