@@ -204,6 +204,19 @@ test "a plan that's missing or wrong launches nothing" with scenarios {
   })
 }
 
+test "a plan has no names for the baseline, and its limits hold" with scenarios {
+  (field, complaint) = each(
+    (`"margin": "50us"`, "allowed"),
+    (`"baseline_wakeups": 2000`, "allowed"),
+    (`"wakeups": 0`, "wakeups"),
+    (`"timeout": "999us"`, "timeout"),
+  )
+
+  with_sweep(`{"slacks": ["20ms"], "intervals": ["1ms"], ` + field + "}", ran => {
+    expect ran.exit_code == 2 and ran.stdout == "" and ran.stderr.contains(complaint)
+  })
+}
+
 test "a wrong command line launches nothing" with scenarios {
   with_plan(plan_text, () => {
     ran = run_command(each("", "run", "sweep plan.json", "run plan.json more", "probe 1000 1"))
@@ -345,5 +358,88 @@ test "the baseline doesn't wait for a probe whose slack was refused" with scenar
   SlackEntry.denied = [20_000_000]
   with_timed_sweep(uneven_plan, runner => {
     expect runner.wait_for_exit(1m) == 3 and wakeups_with(runner, "1") == "100"
+  })
+}
+
+test "two sweeps at once each stop their own baseline" with scenarios {
+  with_timed_sweep(`{"slacks": ["17ms"], "intervals": ["5ms"], "wakeups": 99}`, first => {
+    _ = tasks.sleep(1s)
+    second = start_command("run plan.json")
+    for runner in [first, second] {
+      expect runner.wait_for_exit(1m) == 0 and wakeups_with(runner, "1") == "436"
+    }
+  })
+}
+
+test "without its lock, the baseline fails and the rest are measured" with scenarios {
+  with_plan(`{"slacks": ["2us"], "intervals": ["1ms"]}`, () => {
+    io.remove("/proc/version")
+    runner = start_command("run plan.json")
+    reason = `"/proc/version": no such file or folder`
+    expect runner.wait_for_exit(1m) == 3
+    expect outcomes(runner) == ["failed: it exited with code 1: probe: {reason}", "measured"]
+    expect runner.stderr().starts_with("warn: the baseline won't be measured")
+  })
+}
+
+test "extra sleeps never get a baseline probe killed" with scenarios {
+  source = `{"slacks": ["1h"], "intervals": ["1ms"], "wakeups": 10, "timeout": "1s"}`
+  with_timed_sweep(source, runner => {
+    expect runner.wait_for_exit(1200ms) == 3
+    expect outcomes(runner) == ["measured", "killed: at its timeout of 1s"]
+    expect wakeups_with(runner, "1").to_int() is some(1001..=1100)
+  })
+}
+
+test "a baseline probe that's due to stop has its timeout again, and no more" with scenarios {
+  Machine.freezes = [Freeze { slack: 1, at: 1s, length: for_good }]
+  with_timed_sweep(`{"slacks": ["20ms"], "intervals": ["1ms"], "timeout": "5s"}`, runner => {
+    expect runner.wait_for_exit(2100ms + 5s) is none
+    expect runner.wait_for_exit(200ms) == 3
+    expect outcomes(runner) == ["killed: at its timeout of 5s", "measured"]
+    expect runner.stdout().contains("\nBaseline delay: unknown")
+      and wakeups_with(runner, "1") == "0"
+  })
+}
+
+test "a probe that's frozen in any sleep is killed when it's due, and no other is" with scenarios {
+  (victim, nth) = (each(0..4), each(1..=4))
+  (slack, interval) = ([1, 200_000_000][victim % 2], [170ms, 700ms][victim / 2])
+  if slack > 1 and nth > 3 { return }
+
+  at = (interval + slack / 1_000_000 * 1ms) * nth
+  Machine.freezes = [Freeze { slack, interval, at, length: for_good }]
+  source = `{"slacks": ["200ms"], "intervals": ["170ms", "700ms"], "wakeups": 3, "timeout": "5s"}`
+  with_timed_sweep(source, runner => {
+    // A fourth sleep is an extra one, and the probes with slack are done at 3 × 900 ms.
+    due = if nth <= 3 { 5s } else { 2700ms + 5s }
+    expect alive_after(due) == [true, true, true, true]
+    expect not alive_after(200ms)[victim]
+    expect runner.wait_for_exit(700ms) == 3
+    for row, outcome in outcomes(runner) {
+      expect outcome == if row == victim { "killed: at its timeout of 5s" } else { "measured" }
+    }
+  })
+}
+
+test "a baseline probe's planned sleeps have just one timeout, even with no slack" with scenarios {
+  Machine.freezes = [Freeze { interval: 1ms, at: 50ms, length: for_good }]
+  with_timed_sweep(`{"slacks": [], "intervals": ["1ms", "200ms"]}`, runner => {
+    expect alive_after(10_400ms) == [true, true]
+    expect alive_after(200ms) == [false, true]
+    expect runner.wait_for_exit(10s) == 3
+    expect outcomes(runner) == ["killed: at its timeout of 10.4002s", "measured"]
+  })
+}
+
+test "a baseline probe's time to stop doesn't wait for another's planned sleeps" with scenarios {
+  Machine.freezes = [
+    Freeze { slack: 1, interval: 170ms, at: 1s, length: for_good },
+    Freeze { slack: 1, interval: 700ms, at: 2s, length: 2s },
+  ]
+  source = `{"slacks": ["200ms"], "intervals": ["170ms", "700ms"], "wakeups": 3, "timeout": "5s"}`
+  with_timed_sweep(source, runner => {
+    expect runner.wait_for_exit(2700ms + 5s) is none and runner.wait_for_exit(200ms) == 3
+    expect outcomes(runner) == ["killed: at its timeout of 5s", "measured", "measured", "measured"]
   })
 }

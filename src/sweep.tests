@@ -176,6 +176,40 @@ test "the runner's priority is raised just while its probes sleep" {
   expect before Scripts.shut(_, _) { ProcessControl.nice.calls.size == 3 }
 }
 
+// A baseline probe with one planned sleep and one extra, which takes this long over each part.
+fn run_baseline(planned: Duration, extra: Duration, each_line: Duration) -> Outcome {
+  steps: List<ScriptStep> = [
+    :stdout("ready\n"),
+    :read_until("go\n"),
+    :sleep(planned),
+    :stdout("done\n"),
+    :sleep(extra),
+    :stdout("stopped 1\n"),
+    :read_to_end,
+    :sleep(each_line),
+    :stdout("100 1500\n"),
+    :sleep(each_line),
+    :stdout("1600 2700\n"),
+  ]
+  Exec.register("/opt/sweep/probe", Script { steps })
+  copy run([Probe { number: 1, slack: 1, interval: 1000, wakeups: 1, timeout: 2s }])[0].outcome
+}
+
+// The runner may let go of the lock before it hears of a probe that has begun an extra sleep.
+test "a baseline probe has its whole timeout to stop, however late its planned sleeps end" {
+  expect run_baseline(planned: 1900ms, extra: 1900ms, each_line: 0s) is :measured([_, _])
+}
+
+test "a baseline probe's report isn't cut off while it's still coming" {
+  expect run_baseline(planned: 0s, extra: 0s, each_line: 11s) is :measured([_, _])
+}
+
+test "a baseline probe is killed if any one part takes too long" {
+  (planned, extra, each_line, timeout) =
+    each((3s, 0s, 0s, 2s), (0s, 3s, 0s, 2s), (0s, 0s, 13s, 12s))
+  expect run_baseline(planned, extra, each_line) == :killed(timeout)
+}
+
 // Runs a sweep in which the runner stalls once, while its probes carry on.
 fn run_with_stall(probes: [Probe], at: Duration, stall: Duration) -> List<Outcome> {
   (results, _) = tasks.all(
