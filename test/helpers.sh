@@ -58,6 +58,11 @@ wait_until_asleep() {
   die "only $asleep of $1 probes went to sleep"
 }
 
+# Prints how many times the runner's threads have gone to sleep.
+runner_switches() {
+  cat "/proc/$runner"/task/*/status | awk '/^voluntary_ctxt_switches:/ { sum += $2 } END { print sum }'
+}
+
 # Prints the rows of the report's section with this title.
 rows() {
   awk -v title="$1" '$0 == "" { inside = 0 } inside && ++line > 1; $0 == title { inside = 1 }' out

@@ -3,10 +3,6 @@
 set -eu
 . "$(dirname "$0")/helpers.sh"
 
-switches() {
-  cat "/proc/$runner"/task/*/status | awk '/^voluntary_ctxt_switches:/ { sum += $2 } END { print sum }'
-}
-
 # The limits run from where most probes are left out, through where they only just fit, to plenty.
 echo '{"slacks": ["11us"], "intervals": ["1h"], "probes": 20, "wakeups": 1}' > plan.json
 for limit in 64 65 66 67 140 150 170 180 1024; do
@@ -15,9 +11,9 @@ for limit in 64 65 66 67 140 150 170 180 1024; do
   # Once a slack has been granted, all the probes that fit have been launched.
   probe_with_slack 11000 > /dev/null
   wait_until_asleep "$(pgrep -c -P "$runner")"
-  before=$(switches)
+  before=$(runner_switches)
   sleep 1
-  woke=$(($(switches) - before))
+  woke=$(($(runner_switches) - before))
   kill -KILL "$runner"
   finish 2> /dev/null
 
