@@ -5,4 +5,7 @@ limits src/main.stet
   may read args, /proc
   may run $STET_EXE_DIR/probe *
 
+limits src/probe/main.stet
+  may read /proc/version
+
 foreign src/proc_file trusted

@@ -57,6 +57,19 @@ pub fn run(interval: Interval, wakeups: Count, runner: Pid?) {
   claim before timed_sleep(length) { length == interval }
   claim never uses Timer except [timed_sleep]
 
+  // It takes its planned sleeps. A baseline probe then takes more, just until the lock is gone.
+  claim if succeeds {
+    if runner is none {
+      timed_sleep.calls.size == wakeups
+    } else {
+      timed_sleep.calls.size >= wakeups and last SweepLock.is_held returned false
+    }
+  }
+
+  claim before timed_sleep(_) {
+    timed_sleep.calls.size < wakeups or last SweepLock.is_held returned true
+  }
+
   runners_lock = runner.map(pid => find_lock(pid))
   io.write_stdout(ready_line)
   if not is_released() { fail error.other("the runner didn't release this probe") }

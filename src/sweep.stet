@@ -161,6 +161,11 @@ fn start_timeouts(edit running: Children<Int>, edit launched: [Launched]) {
 fn kill_overdue(edit running: Children<Int>, edit launched: [Launched], now: MonotonicTime) {
   claim only_news_differs(old launched, launched)
 
+  // No probe is killed at another's deadline.
+  claim before Children<Int>.stop(_, key) {
+    0 <= key < (old launched).size and (old launched)[key].deadline is some(due) and due <= now
+  }
+
   for key in 0..launched.size {
     if launched[key].is_timed() and launched[key].deadline is some(due) and due <= now {
       launched[key].is_killed = true
@@ -331,7 +336,19 @@ fn launch_all(edit running: Children<Int>, probes: [Probe]) -> List<Launched> {
   launched
 }
 
+// Each probe with slack that was released has said that it's done, has ended or has been killed.
+spec fn slack_is_over(launched: [Launched]) -> Bool {
+  every each in launched {
+    each.probe.slack == 1
+      or each.stage is not :sleeping
+      or each.output.starts_with("ready\ndone\n")
+      or each.status is not none
+      or each.is_killed
+  }
+}
+
 fn release_all(edit running: Children<Int>, edit launched: [Launched]) {
+  claim slack_is_over(launched)
   claim only_granted_advance(old launched, launched)
   claim only_own_slacks_written(launched)
 
@@ -345,6 +362,7 @@ fn release_all(edit running: Children<Int>, edit launched: [Launched]) {
 
 // If no probe with slack was released, "go" is still queued, so there will be no extra sleep.
 fn stop_baseline(edit running: Children<Int>, edit launched: [Launched], take lock: SweepLock?) {
+  proved require slack_is_over(launched)
   claim only_granted_advance(old launched, launched)
 
   _ = take lock
