@@ -443,3 +443,12 @@ test "a baseline probe's time to stop doesn't wait for another's planned sleeps"
     expect outcomes(runner) == ["killed: at its timeout of 5s", "measured", "measured", "measured"]
   })
 }
+
+test "a baseline probe whose planned sleeps end at once has its time to stop too" with scenarios {
+  Machine.freezes = [Freeze { slack: 1, at: 1s, length: 1s }]
+  source = `{"slacks": ["1h"], "intervals": ["1ms"], "wakeups": 1, "timeout": "1s"}`
+  with_timed_sweep(source, runner => {
+    expect runner.wait_for_exit(1m) == 3
+    expect outcomes(runner) == ["measured", "killed: at its timeout of 1s"]
+  })
+}

@@ -176,6 +176,22 @@ test "the runner's priority is raised just while its probes sleep" {
   expect before Scripts.shut(_, _) { ProcessControl.nice.calls.size == 3 }
 }
 
+// Otherwise a baseline probe with few sleeps could take an extra one, while the runner waits for
+// the refused probe to end.
+test "if every slack is refused, the lock is gone before the baseline is told to go" {
+  steps: List<ScriptStep> = [:stdout("ready\n"), :read_until("go\n")]
+  Exec.register("/opt/sweep/probe", Script { steps }, ["5000"])
+  baseline = Probe { number: 2, slack: 1, interval: 5000, wakeups: 1, timeout: 2s }
+  probes = prepare([:denied]) + [baseline]
+  _ = tasks.all(
+    () => run(probes),
+    () => {
+      while Scripts.put.calls.is_empty() { _ = tasks.sleep(1ms) }
+      expect not sweep_lock.open(Process.pid()).is_held()
+    },
+  )
+}
+
 // A baseline probe with one planned sleep and one extra, which takes this long over each part.
 fn run_baseline(planned: Duration, extra: Duration, each_line: Duration) -> Outcome {
   steps: List<ScriptStep> = [
