@@ -1,7 +1,9 @@
 # Notes
 
 ## Open questions about the spec
-None. The owner has settled these:
+- **May a baseline probe say when its planned sleeps are over?** Before an extra sleep, it's meant to do nothing but check whether to stop. But its timeout covers only the planned sleeps, so the runner has to know when they end. We let it print that one line, outside any timed span.
+
+The owner has settled these:
 - **No slack is 1 ns.** Linux takes a written 0 to mean "go back to the default", which is usually 50 µs.
 - **With no measured baseline probe, nothing is judged,** and the exit code is 3. The report still shows the overshoots.
 - **The baseline delay is the largest overshoot with no slack,** over all intervals, with no margin. So a healthy machine may still exit with 1.
@@ -23,7 +25,6 @@ None. The owner has settled these:
 - No probe sleeps until all have started and been given their slack, and none reports or exits by itself until all have finished sleeping.
 - Baseline probes are due to stop once the runner has heard that every probe with slack has finished its sleeps, failed or been killed. So they take more extra sleeps if the runner is stalled then.
 - A baseline probe's timeout covers its planned sleeps, and doesn't run during the extra ones. It starts again once the probe has taken its planned sleeps and is due to stop.
-- A baseline probe prints one line when its planned sleeps are over, outside any timed span, since the runner couldn't otherwise tell a frozen one from one in its extra sleeps.
 - Baseline probes sleep on while the runner holds an advisory lock on one byte of /proc/version. They fail if that file can't be opened or locked, and are killed if another program keeps that byte locked.
 - While the probes sleep, the runner has a nice value of -20, so that baseline probes which fill the CPUs can't keep it from stopping them. The probes keep the value that it was started with.
 - A probe is killed if it isn't ready 10 s after the last one was launched, or takes 10 s more than its timeout to send its report. A baseline probe has that long for each piece of its report, which extra wakeups can make any length. Time spent waiting for other probes doesn't count.
