@@ -1,13 +1,14 @@
 # Notes
 
 ## Open questions about the spec
-- **May a baseline probe say when its planned sleeps are over?** Before an extra sleep, it's meant to do nothing but check whether to stop. But its timeout covers only the planned sleeps, so the runner has to know when they end. We let it print that one line, outside any timed span.
+- **Is a saved file refused when each value is possible, but the whole isn't?** We read "a slack, interval or time that no sweep could have" one value at a time. So sleeps that overlap, a wakeup before its deadline, any whole number as a pid, and probes that no one plan would call for are all accepted. The ticket's own cases have an early wakeup and an uneven plan. It follows that a probe or a sleep that someone has edited out of a file isn't missed.
 
 The owner has settled these:
 - **No slack is 1 ns.** Linux takes a written 0 to mean "go back to the default", which is usually 50 µs.
 - **With no measured baseline probe, nothing is judged,** and the exit code is 3. The report still shows the overshoots.
 - **The baseline delay is the largest overshoot with no slack,** over all intervals, with no margin. So a healthy machine may still exit with 1.
 - **Two limits stay as README.md gives them:** a slack that's changed and put back during the sleeps isn't noticed, and Stet's runtime exits with 1 if it has too few descriptors to start.
+- **A baseline probe may print one line** between its planned sleeps and its extra ones.
 
 ## Rules that must always hold
 1. No probe starts a timed sleep until its slack has been written and read back. The runner never changes that slack afterward.
@@ -16,9 +17,13 @@ The owner has settled these:
 4. A wakeup is flagged exactly when its overshoot exceeds its granted slack plus the baseline delay.
 5. The baseline delay counts every wakeup of every measured probe that was granted no slack, and no other.
 6. Every probe that was launched appears once in the report, as measured, failed or killed at its timeout.
-7. A sleeping probe does nothing else, and the runner doesn't poll for it, since that would be measured as delay. A baseline probe may check whether to stop, before an extra sleep and outside the timed span.
+7. A sleeping probe does nothing else, and the runner doesn't poll for it, since that would be measured as delay. Outside any timed span, a baseline probe may say that its planned sleeps are over, and check whether to stop before an extra sleep. The runner writes no file while probes sleep.
 8. No measured baseline probe stops sleeping while a probe with slack is still sleeping.
 9. Every sweep ends, and no probe is killed for another's slowness.
+10. `report` gives byte for byte the report that the saved run printed, with the same verdict.
+11. In `combine`, a wakeup is late exactly when its own sweep's report lists it. No sweep's baseline delay affects another's.
+12. No part of a sweep ever passes for a whole one. A saved file appears whole or not at all, and never replaces a file.
+13. A sweep can't confirm itself: `combine` refuses two with all the same values.
 
 ## Other rules
 - Each sleep's deadline is the monotonic clock just before it, plus the interval. So one late wakeup doesn't make the next one late.
@@ -39,4 +44,8 @@ The owner has settled these:
 - A planned slack of 0 or 1 ns is the baseline, and a value that's listed twice counts once.
 - A plan is refused if it has an unknown name, a slack or an interval of over 10^18 ns (31 years), a timeout under 1 ms, or more probes than Linux has pids.
 - Medians and percentiles go by nearest rank. A late wakeup's `excess_ns` is its overshoot minus its slack and the baseline delay.
-- If the runner is interrupted, its probes are killed and there's no report.
+- If the runner is interrupted, its probes are killed and there's no report. Nor is there a saved file, unless it was already whole. An interrupt during the save can leave a hidden temporary file beside it.
+- `--save` finds out whether its file can be created by making a hidden one beside it, and removing that before any probe is launched. Any name that's taken counts as existing, even a link that leads nowhere. If the name is taken during the sweep, the save fails.
+- A sweep is saved before its report is printed. Exit code 4 outranks the verdict's.
+- In a saved file, a slack is from 1 to 10^18 ns, an interval is a whole number of microseconds from 1,000 to 10^18 ns, and a time is from 0 to 2^62 ns. Every probe needs its `pid`, and nothing else may be null. An unknown or repeated name is refused. A number from 2^53 up may be in quotes, which is how JavaScript keeps it exact.
+- Two sweeps have the same values if they have the same probes in the same order, pids included. `combine` reads its files in order, and stops at the first that it refuses.
