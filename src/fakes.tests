@@ -1,6 +1,5 @@
-import ./plan { Probe }
 import ./probe { Sleep }
-import ./results { Outcome, ProbeResult }
+import ./results { Label, Outcome, ProbeResult }
 import ./slack { SlackEntry }
 import ./units { Interval, Slack }
 
@@ -38,6 +37,8 @@ pub FakeEntries is Meddler {
   fn overwrite(edit self, pid: Int, nanos: Slack) { @slacks[pid] = nanos }
 }
 
+pub fn killed_at(timeout: Duration) -> Outcome { :killed("at its timeout of {timeout}") }
+
 // The result of a probe whose wakeups overshot by these amounts.
 pub fn measured(number: Int, slack: Slack, interval: Interval, overshoots: [Int]) -> ProbeResult {
   var sleeps = List<Sleep>(), now = 1_000_000_007
@@ -46,7 +47,7 @@ pub fn measured(number: Int, slack: Slack, interval: Interval, overshoots: [Int]
     now += interval + nanos + 90
   }
 
-  probe = Probe { number, slack, interval, wakeups: sleeps.size, timeout: 5s }
+  probe = Label { number, slack, interval }
   ProbeResult { probe, pid: 100 + number, outcome: :measured(sleeps) }
 }
 

@@ -1,4 +1,4 @@
-import ./fakes { measured, unmeasured }
+import ./fakes { killed_at, measured, unmeasured }
 
 expect overshoot(Sleep { began: 7, woke: 2010 }, 2000) == 3
 expect overshoot(Sleep { began: 7, woke: 2006 }, 2000) == -1
@@ -8,7 +8,7 @@ test "the baseline is the worst wakeup with no slack, at any interval" {
     measured(1, 1, 1000, [40, 70]),
     measured(2, 2, 1000, [900]),
     measured(3, 1, 5000, [95, 10]),
-    unmeasured(4, 1, :killed(5s)),
+    unmeasured(4, 1, killed_at(5s)),
   ]
 
   expect baseline_delay(results) == 95

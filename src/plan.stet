@@ -1,6 +1,7 @@
 // A sweep plan, and the probes that it calls for.
 import json { Json }
 import time { NanoDuration }
+import ./results { Label }
 import ./units { Count, Interval, Slack, max_nanos, max_pid, no_slack }
 
 type PlannedSlack = NanoDuration where 0 <= it.ns <= max_nanos, "must be from 0 to 31 years"
@@ -29,6 +30,10 @@ pub data Probe {
 }
 
 pub fn Probe.is_baseline(self) -> Bool { @slack == no_slack }
+
+pub fn Probe.label(self) -> Label {
+  Label { number: @number, slack: @slack, interval: @interval }
+}
 
 pub data TooManyProbes {}
 

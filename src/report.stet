@@ -186,7 +186,7 @@ fn probe_row(each: ProbeResult) -> List<Text> {
   outcome = match each.outcome {
     :measured(_) => "measured"
     :failed(reason) => "failed: {reason}"
-    :killed(timeout) => "killed: at its timeout of {timeout}"
+    :killed(reason) => "killed: {reason}"
   }
 
   pid = each.pid.map(pid => "{pid}") else "-"

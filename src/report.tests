@@ -1,10 +1,10 @@
-import ./fakes { measured, unmeasured }
+import ./fakes { killed_at, measured, unmeasured }
 
 test "a report with every kind of line" {
   results = [
     measured(1, 1, 1000, [40, 95, 70]),
     measured(2, 500, 1000, [595, 596, 20]),
-    unmeasured(3, 60, :killed(5s)),
+    unmeasured(3, 60, killed_at(5s)),
     measured(4, 500, 2000, [9000]),
     ProbeResult { ..unmeasured(5, 500, :failed("it couldn't be started")), pid: none },
   ]
@@ -119,7 +119,7 @@ fn check_lists(drawn: [Drawn]) -> Int {
     number = index + 1
     results.push(
       if each.overshoots.is_empty() {
-        unmeasured(number, each.slack, :killed(1s))
+        unmeasured(number, each.slack, killed_at(1s))
       } else {
         measured(number, each.slack, 1000 * number, each.overshoots.map(nanos => Int(nanos)))
       }

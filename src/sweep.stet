@@ -8,7 +8,7 @@ import tasks
 import unix { Process, ProcessControl }
 import ./plan { Probe }
 import ./probe as protocol
-import ./results { Outcome, ProbeResult }
+import ./results { Outcome, ProbeResult, as_shown }
 import ./slack { SlackEntry }
 import ./sweep_lock { SweepLock }
 
@@ -273,7 +273,7 @@ fn Launched.outcome(self) -> Outcome {
   }
 
   if @stage is :refused(reason) { return :failed(reason) }
-  if @is_killed { return :killed(@timeout()) }
+  if @is_killed { return :killed("at its timeout of {@timeout()}") }
 
   status = @status else panic("every probe has ended")
   if @stage is :reporting and status is :exited(0) {
@@ -283,7 +283,7 @@ fn Launched.outcome(self) -> Outcome {
 
   ending = describe_end(status)
   complaint = @errors.trim().utf8_lossy()
-  :failed(if complaint.is_empty() { ending } else { "{ending}: {complaint}" })
+  :failed(if complaint.is_empty() { ending } else { "{ending}: {as_shown(complaint)}" })
 }
 
 spec fn is_released(each: Launched) -> Bool { each.stage is :sleeping | :stopping | :reporting }
@@ -388,12 +388,16 @@ fn gather_reports(edit running: Children<Int>, edit launched: [Launched]) {
 fn results_of(launched: [Launched]) -> List<ProbeResult> {
   claim result.size == launched.size
   claim every at in 0..launched.size {
-    result[at].probe == launched[at].probe
+    result[at].probe == launched[at].probe.label()
       and result[at].pid == launched[at].pid
       and (result[at].outcome is not :measured(_) or is_released(launched[at]))
   }
 
-  launched.map(each => ProbeResult { probe: each.probe, pid: each.pid, outcome: each.outcome() })
+  launched.map(each => ProbeResult {
+    probe: each.probe.label(),
+    pid: each.pid,
+    outcome: each.outcome(),
+  })
 }
 
 // Without the lock, each baseline probe fails as it starts, and the others are still measured.
@@ -416,7 +420,7 @@ fn raise_priority() -> Priority? {
 pub fn run(probes: [Probe]) -> List<ProbeResult> {
   // Each probe has one result, in the plan's order.
   claim result.size == probes.size
-  claim every at in 0..probes.size { result[at].probe == probes[at] }
+  claim every at in 0..probes.size { result[at].probe == probes[at].label() }
 
   // A probe whose slack wasn't granted is never measured.
   claim every each in result {

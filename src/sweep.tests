@@ -4,7 +4,7 @@ import sim
 import system { FakeDisk, FakeEnv, FakeLog }
 import tasks
 import unix { FakeProcess }
-import ./fakes { FakeEntries }
+import ./fakes { FakeEntries, killed_at }
 import ./probe { Sleep }
 import ./slack { SlackEntry }
 
@@ -61,9 +61,9 @@ fn Behavior.expected(self) -> Outcome {
     :unreadable => :failed("its slack couldn't be read back: access is denied")
     :cannot_start => :failed("it couldn't be started")
     :dies_early => :failed("it exited with code 102: out of memory")
-    :never_ready => :killed(10s)
-    :hangs => :killed(2s)
-    :never_reports => :killed(12s)
+    :never_ready => killed_at(10s)
+    :hangs => killed_at(2s)
+    :never_reports => killed_at(12s)
     :stops_short => :failed("it didn't report its wakeups in full")
     :exits_badly => :failed("it exited with code 1")
   }
@@ -90,8 +90,15 @@ test "each probe gets its own outcome, whatever the others do" (behaviors: List<
   set_time_limit(120s)
   probes = prepare(behaviors)
   results = run(probes)
-  expect results.map(result => result.probe) == probes
+  expect results.map(result => result.probe) == probes.map(probe => probe.label())
   expect results.map(result => result.outcome) == behaviors.map(behavior => behavior.expected())
+}
+
+test "a probe's complaint is kept as the report shows it" {
+  probes = prepare([:dies_early])
+  Exec.register("/opt/sweep/probe", Script { steps: [:stderr("two\nlines\n")], code: 1 }, ["7000"])
+  expect run([Probe { ..probes[0], interval: 7000 }])[0].outcome
+    == :failed("it exited with code 1: two�lines")
 }
 
 test "a probe that gets stuck doesn't take down those that wait for it" {
@@ -124,7 +131,7 @@ test "each slow probe is killed at its own timeout, in any order" (timeouts: Few
   var probes = prepare(List.filled(timeouts.size, Behavior.hangs))
   for at, seconds in timeouts { probes[at].timeout = 1s * seconds + 500ms }
   expect run(probes).map(result => result.outcome) == probes.map(probe => {
-    if probe.timeout < 10s { :killed(probe.timeout) } else { Behavior.works.expected() }
+    if probe.timeout < 10s { killed_at(probe.timeout) } else { Behavior.works.expected() }
   })
 }
 
@@ -223,7 +230,7 @@ test "a baseline probe's report isn't cut off while it's still coming" {
 test "a baseline probe is killed if any one part takes too long" {
   (planned, extra, each_line, timeout) =
     each((3s, 0s, 0s, 2s), (0s, 3s, 0s, 2s), (0s, 0s, 13s, 12s))
-  expect run_baseline(planned, extra, each_line) == :killed(timeout)
+  expect run_baseline(planned, extra, each_line) == killed_at(timeout)
 }
 
 // Runs a sweep in which the runner stalls once, while its probes carry on.
@@ -241,7 +248,7 @@ fn run_with_stall(probes: [Probe], at: Duration, stall: Duration) -> List<Outcom
 
 test "a probe that finished in time is measured, though the runner stalled past its timeout" {
   expect run_with_stall(prepare([:works, :hangs]), at: 500ms, stall: 5s)
-    == [Behavior.works.expected(), :killed(2s)]
+    == [Behavior.works.expected(), killed_at(2s)]
 }
 
 type Tenths = Int where 0 <= it <= 250
