@@ -1,15 +1,19 @@
 import cli
+import error
 import io
 import system
 import ./plan
 import ./proc_file { ProcFile }
 import ./report { Verdict }
+import ./results { ProbeResult }
+import ./saved
 import ./slack { SlackEntry }
 import ./sweep
 
 // Checks whether timer slack costs only the slack that is granted.
 type Command =
-  | run(plan: cli.File)  // run the sweep that a JSON plan describes, and print its report
+  | run(plan: cli.File)     // run the sweep that a JSON plan describes, and print its report
+  | report(file: cli.File)  // print the report of a saved sweep
 
 Command is cli.Cli
 
@@ -25,6 +29,12 @@ table exit_code(verdict: Verdict) -> u8 {
   :on_time    => 0
   :late       => 1
   :incomplete => 3
+}
+
+// Returns the exit code, which is 4 in place of this one if the report is lost.
+fn print_report(text: Str, code: u8) -> u8 {
+  io.write_stdout(text) catch e { return io.report(4, "slack-sweep: the report was lost: {e}") }
+  code
 }
 
 fn run_sweep(plan_file: Path) -> u8 {
@@ -49,20 +59,27 @@ fn run_sweep(plan_file: Path) -> u8 {
   source = io.read(plan_file) catch e { return io.report(2, "slack-sweep: {e}") }
   probes = plan.parse(source) catch e { return io.report(2, "slack-sweep: bad plan: {e}") }
   results = sweep.run(probes)
-  io.write_stdout(report.render(results)) catch e {
-    return io.report(4, "slack-sweep: the report was lost: {e}")
-  }
+  print_report(report.render(results), exit_code(report.verdict(results)))
+}
 
-  exit_code(report.verdict(results))
+fn read_sweep(file: Path) -> List<ProbeResult> {
+  source = io.read(file) catch e { fail error.other("{e}") }
+  saved.decode(source) catch e { fail error.other("bad sweep in {file}: {e}") }
+}
+
+fn report_sweep(file: Path) -> u8 {
+  results = read_sweep(file) catch e { return io.report(2, "slack-sweep: {e}") }
+  print_report(report.render(results), exit_code(report.verdict(results)))
 }
 
 fn main() -> u8 {
   // A good command line is always swept.
   claim every run_sweep(_) returned code { result == code }
-  claim (cli.read returned _) == (run_sweep returned _)
+  claim (cli.read<Command> returned :run(_)) == (run_sweep returned _)
 
   command = cli.read<Command>("slack-sweep") catch e { return cli.report(e) }
   match command {
     :run(plan_file) => run_sweep(plan_file.path())
+    :report(file) => report_sweep(file.path())
   }
 }
