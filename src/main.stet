@@ -12,10 +12,16 @@ import ./sweep
 
 // Checks whether timer slack costs only the slack that is granted.
 type Command =
-  | run(plan: cli.File)     // run the sweep that a JSON plan describes, and print its report
+  // run the sweep that a JSON plan describes, and print its report
+  | run(plan: cli.File, RunOptions)
   | report(file: cli.File)  // print the report of a saved sweep
 
+data RunOptions {
+  save: cli.File?,  // also save the sweep in this new file
+}
+
 Command is cli.Cli
+RunOptions is cli.Cli { save as "--save FILE" }
 
 // Only a sweep writes a slack, so its claims about those writes hold for the whole program.
 claim never uses SlackEntry.write except [sweep.run]
@@ -37,16 +43,28 @@ fn print_report(text: Str, code: u8) -> u8 {
   code
 }
 
-fn run_sweep(plan_file: Path) -> u8 {
+// Returns whether it was saved.
+fn save_sweep(file: Path, results: [ProbeResult]) -> Bool {
+  io.save_new(file, saved.encode(results)) catch e {
+    Log.line("slack-sweep: the sweep couldn't be saved: {e}")
+    return false
+  }
+
+  true
+}
+
+fn run_sweep(plan_file: Path, save_file: Path?) -> u8 {
   // The probes that are run are the plan's, and they're run once.
   claim before sweep.run(probes) { plan.parse returned probes and sweep.run never called }
-  claim (result == 2) == (plan.parse never returned _)
+  claim (result == 2) == (plan.parse never returned _ or saved.check_creatable failed _)
   claim result == 2 or sweep.run returned _
 
   // Unless the report is lost, it's all that is printed, and the exit code is its verdict's.
-  claim (result == 4) == (io.write_stdout failed _)
+  claim (result == 4) == (io.write_stdout failed _ or save_sweep returned false)
   claim before report.render(results) { sweep.run returned results }
-  claim result is 2 | 4 or any report.render(_) returned text { io.printed() == text }
+  claim result == 2
+    or io.write_stdout failed _
+    or any report.render(_) returned text { io.printed() == text }
 
   claim every sweep.run(_) returned results {
     result == 4 or match report.verdict(results) {
@@ -58,8 +76,15 @@ fn run_sweep(plan_file: Path) -> u8 {
 
   source = io.read(plan_file) catch e { return io.report(2, "slack-sweep: {e}") }
   probes = plan.parse(source) catch e { return io.report(2, "slack-sweep: bad plan: {e}") }
+  if save_file is some(file) {
+    saved.check_creatable(file) catch e { return io.report(2, "slack-sweep: can't save: {e}") }
+  }
+
   results = sweep.run(probes)
-  print_report(report.render(results), exit_code(report.verdict(results)))
+
+  // The save comes first, since printing waits for as long as the report's reader does.
+  is_lost = save_file is some(file) and not save_sweep(file, results)
+  print_report(report.render(results), if is_lost { 4 } else { exit_code(report.verdict(results)) })
 }
 
 fn read_sweep(file: Path) -> List<ProbeResult> {
@@ -74,12 +99,12 @@ fn report_sweep(file: Path) -> u8 {
 
 fn main() -> u8 {
   // A good command line is always swept.
-  claim every run_sweep(_) returned code { result == code }
-  claim (cli.read<Command> returned :run(_)) == (run_sweep returned _)
+  claim every run_sweep(_, _) returned code { result == code }
+  claim (cli.read<Command> returned :run(_, _)) == (run_sweep returned _)
 
   command = cli.read<Command>("slack-sweep") catch e { return cli.report(e) }
   match command {
-    :run(plan_file) => run_sweep(plan_file.path())
+    :run(plan_file, options) => run_sweep(plan_file.path(), options.save?.path())
     :report(file) => report_sweep(file.path())
   }
 }

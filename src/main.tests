@@ -3,7 +3,7 @@ import clock { FineClock, Timer }
 import sim
 import tasks
 import unix { Process }
-import server/scenarios { CommandResult, HostProcess, run_command, start_command }
+import server/scenarios { CommandResult, HostProcess, read_file, run_command, start_command }
 import ./fakes { FakeEntries, Meddler, default_slack }
 import ./machine { FakeMachine, Freeze, Machine, MachineTimer, Nap, for_good }
 import ./slack { SlackEntry }
@@ -550,5 +550,83 @@ test "a saved sweep's lost report exits with 4" with scenarios {
     reader = start_command("report a.json")
     reader.close_output()
     expect reader.wait_for_exit(1m) == 4 and reader.stderr().contains("the report was lost")
+  })
+}
+
+const saving = "run plan.json --save sweep.json"
+
+test "a saved sweep gives the report and the verdict that its run did" with scenarios {
+  (faulty, denied, code) = each((0, 0, 0), (2000, 0, 1), (0, 2000, 3), (0, 1, 3))
+  (Kernel.faulty, SlackEntry.denied) = (faulty, [denied])
+  with_plan(plan_text, () => {
+    ran = run_command(saving)
+    expect ran.exit_code == code and ran.stdout.starts_with("Probes: ")
+    expect run_command("report sweep.json") == CommandResult { exit_code: code, stdout: ran.stdout }
+    expect io.list_names(".").filter(name => name.contains("sweep")) == ["sweep.json"]
+  })
+}
+
+fn with_timed_save(source: Str, scene: fn(HostProcess)) {
+  sim.set_max_delay(0ms)
+  with_programs(source, timed_probe_main, () => scene(start_command(saving)))
+}
+
+test "extra wakeups and killed probes are saved too" with scenarios {
+  source = `{"slacks": ["1h"], "intervals": ["100ms"], "wakeups": 2, "timeout": "1s"}`
+  with_timed_save(source, runner => {
+    expect runner.wait_for_exit(1m) == 3 and wakeups_with(runner, "1") == "11"
+    expect scenarios.holds(read_file("sweep.json"), `"killed":"at its timeout of 1s"`)
+    expect run_command("report sweep.json").stdout == runner.stdout()
+  })
+}
+
+test "a sweep is saved even if its report is lost" with scenarios {
+  with_timed_save(plan_text, runner => {
+    runner.close_output()
+    expect runner.wait_for_exit(1m) == 4
+    expect run_command("report sweep.json").stdout.starts_with("Probes: 6 measured")
+  })
+}
+
+test "a file that exists or can't be created launches nothing" with scenarios {
+  with_plan(`{"slacks": ["50us"], "intervals": ["1h"]}`, () => {
+    scenarios.write_file("old.json", small_sweep)
+    name = each("old.json", "plan.json", "missing/new.json", "old.json/new.json", "/proc")
+    expect_refused("run plan.json --save {name}", [name])
+    expect SlackEntry.write never called
+    expect read_file("old.json") == small_sweep
+  })
+}
+
+test "a save that fails says why, and the report is still printed" with scenarios {
+  with_timed_save(uneven_plan, runner => {
+    _ = tasks.sleep(1s)
+    scenarios.main_host().edit_disk(disk => disk.free_bytes = 100)
+    expect runner.wait_for_exit(1m) == 4 and outcomes(runner) == ["measured", "measured"]
+    expect runner.stderr().contains(`the sweep couldn't be saved: "sweep.json"`)
+    expect io.list_names(".").all(name => not name.contains("sweep"))
+  })
+}
+
+test "of two sweeps that are saved under one name, the first to end keeps it" with scenarios {
+  with_timed_save(uneven_plan, first => {
+    _ = tasks.sleep(1s)
+    expect read_file("sweep.json") is none
+    second = start_command(saving)
+    expect first.wait_for_exit(1m) == 0 and second.wait_for_exit(1m) == 4
+    expect outcomes(second) == ["measured", "measured"] and second.stderr().contains("exists")
+    expect run_command("report sweep.json").stdout == first.stdout()
+  })
+}
+
+test "whatever befalls the runner or its disk, the file is whole or missing" with scenarios {
+  set_time_limit(120s)
+  with_plan(`{"slacks": [], "intervals": ["1ms"], "wakeups": 2}`, () => {
+    ran = simulate(() => run_command(saving))
+    if read_file("sweep.json") is some(text) {
+      expect saved.decode(text).size == 1
+    } else {
+      expect ran.exit_code is not 0 | 1 | 3
+    }
   })
 }

@@ -1,4 +1,5 @@
 // A sweep as it's kept in a file.
+import io
 import json { Json }
 import ./probe { Sleep }
 import ./results { Label, Outcome, ProbeResult }
@@ -61,4 +62,37 @@ pub fn decode(source: [u8]) -> List<ProbeResult> {
   var results = List<ProbeResult>()
   for probe in take sweep.probes { results.push(probe.result(results.size + 1)) }
   results
+}
+
+// The monotonic clock never does this, but a file that `decode` would refuse mustn't be saved.
+pub data ClockWentBack {}
+
+ClockWentBack is Shown {
+  fn text(self) -> LogLine { "a probe reported a wake time before its start" }
+}
+
+fn SavedProbe.of(each: ProbeResult) -> SavedProbe {
+  (pid, slack_ns, interval_ns) = (some(each.pid), each.probe.slack, each.probe.interval)
+  match each.outcome {
+    :measured(sleeps) => {
+      if sleeps.any(sleep => sleep.woke < sleep.began) { fail ClockWentBack {} }
+      times = sleeps.map(sleep => SavedSleep((sleep.began, sleep.woke)))
+      SavedProbe { pid, slack_ns, interval_ns, sleeps: times }
+    }
+    :failed(reason) => SavedProbe { pid, slack_ns, interval_ns, failed: reason }
+    :killed(reason) => SavedProbe { pid, slack_ns, interval_ns, killed: reason }
+  }
+}
+
+pub fn encode(results: [ProbeResult]) -> Text {
+  json.encode(SavedSweep { probes: results.map(each => SavedProbe.of(each)) }) + "\n"
+}
+
+data Abandoned {}
+
+// Fails if the file exists or can't be created. It begins a save and abandons it, so that the file
+// never appears, not even empty.
+pub fn check_creatable(file: Path) {
+  if io.exists(file) { fail io.error(file, :exists) }
+  io.save_with(file, _ => fail Abandoned {}) catch Abandoned {} {}
 }

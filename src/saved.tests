@@ -77,3 +77,31 @@ test "a value at its limit is accepted, and the next one isn't" {
   expect refusal_of(example.replace(found, form.replace("N", "{last}"))) == "accepted"
   expect decode(example.replace(found, form.replace("N", "{next}"))) fails json.Error { .. }
 }
+
+test "a sweep is written in the form that it's read in" {
+  expect json.equals(encode(decode(example)), example)
+}
+
+data DrawnProbe { slack: Slack, interval: Interval, pid: Int?, outcome: Outcome }
+
+test "any sweep is read back as it was" (first: DrawnProbe, rest: List<DrawnProbe>) {
+  var results = List<ProbeResult>()
+  for each in [first] + rest {
+    probe = Label { number: results.size + 1, slack: each.slack, interval: each.interval }
+    var outcome = copy each.outcome
+    if outcome is :measured(drawn) {
+      sleeps = drawn.map(s => Sleep { began: min(s.began, s.woke), woke: max(s.began, s.woke) })
+      outcome = :measured(sleeps + [Sleep { began: 0, woke: 1 << 62 }])
+    }
+
+    results.push(ProbeResult { probe, pid: each.pid, outcome })
+  }
+
+  expect decode(encode(results)) == results
+}
+
+test "a sweep that would be refused isn't written" {
+  var results = decode(example)
+  results[0].outcome = :measured([Sleep { began: 5000, woke: 4999 }])
+  expect encode(results) fails ClockWentBack {}
+}
