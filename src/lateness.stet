@@ -16,6 +16,13 @@ pub fn overshoots(each: ProbeResult) -> List<Overshoot> {
   sleeps.map(sleep => overshoot(sleep, each.probe.interval))
 }
 
+// By nearest rank, so it's always an overshoot that was really measured.
+pub fn percentile(sorted: [Overshoot], percent: Int) -> Overshoot {
+  require not sorted.is_empty(), 1 <= percent <= 100
+
+  sorted[(sorted.size * percent).ceil_div(100) - 1]
+}
+
 // The claims below are worded from the clock readings, so that they share nothing with the code.
 pub spec fn sleeps_of(each: ProbeResult) -> [Sleep] {
   if each.outcome is :measured(sleeps) { sleeps } else { [] }

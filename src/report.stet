@@ -1,6 +1,6 @@
 // Writes up a sweep.
 import unicode { Align }
-import ./lateness { past_deadline, sleeps_of }
+import ./lateness { past_deadline, percentile, sleeps_of }
 import ./results { ProbeResult }
 import ./units { Overshoot, no_slack }
 
@@ -24,13 +24,6 @@ pub fn verdict(results: [ProbeResult]) -> Verdict {
   } else {
     :on_time
   }
-}
-
-// By nearest rank, so it's always an overshoot that was really measured.
-fn percentile(sorted: [Overshoot], percent: Int) -> Overshoot {
-  require not sorted.is_empty(), 1 <= percent <= 100
-
-  sorted[(sorted.size * percent).ceil_div(100) - 1]
 }
 
 // A probe's rows in the list of late wakeups, worded from the clock readings.
