@@ -2,6 +2,8 @@ import cli
 import error
 import io
 import system
+import ./combine { Sweep }
+import ./combined_report
 import ./plan
 import ./proc_file { ProcFile }
 import ./report { Verdict }
@@ -14,7 +16,10 @@ import ./sweep
 type Command =
   // run the sweep that a JSON plan describes, and print its report
   | run(plan: cli.File, RunOptions)
-  | report(file: cli.File)  // print the report of a saved sweep
+  | report(file: cli.File)      // print the report of a saved sweep
+  | combine(files: SweepFiles)  // judge two or more saved sweeps together
+
+type SweepFiles = List<cli.File> where it.size >= 2, "takes two or more sweeps"
 
 data RunOptions {
   save: cli.File?,  // also save the sweep in this new file
@@ -97,6 +102,28 @@ fn report_sweep(file: Path) -> u8 {
   print_report(report.render(results), exit_code(report.verdict(results)))
 }
 
+// A sweep can't confirm itself, so one that's given twice is refused.
+fn read_sweeps(files: [cli.File]) -> List<Sweep> {
+  var sweeps = List<Sweep>()
+  for file in files {
+    results = read_sweep(file.path())
+    if sweeps.find_where(earlier => earlier.results == results) is some(at) {
+      fail error.other("{files[at]} and {file} hold the same sweep")
+    }
+
+    sweeps.push(Sweep(file.text(), results))
+  }
+
+  sweeps
+}
+
+fn combine_sweeps(files: [cli.File]) -> u8 {
+  sweeps = read_sweeps(files) catch e { return io.report(2, "slack-sweep: {e}") }
+  judgments = combine.judge(sweeps)
+  text = combined_report.render(sweeps, judgments)
+  print_report(text, exit_code(combined_report.verdict(judgments)))
+}
+
 fn main() -> u8 {
   // A good command line is always swept.
   claim every run_sweep(_, _) returned code { result == code }
@@ -106,5 +133,6 @@ fn main() -> u8 {
   match command {
     :run(plan_file, options) => run_sweep(plan_file.path(), options.save?.path())
     :report(file) => report_sweep(file.path())
+    :combine(files) => combine_sweeps(files)
   }
 }

@@ -40,7 +40,7 @@ spec fn rows_due(each: ProbeResult, delay: Int) -> [[[u8]]] {
   ])
 }
 
-fn count_late(results: [ProbeResult], delay: Overshoot) -> Int {
+pub fn count_late(results: [ProbeResult], delay: Overshoot) -> Int {
   claim result == results.flat_map(each => rows_due(each, delay)).size
 
   results.sum(each => lateness.late_wakeups(each, delay).size)
@@ -54,7 +54,7 @@ spec fn has_table(text: [u8], title: [u8], rows: [[[u8]]]) -> Bool {
 }
 
 // The columns with numbers come first, and are aligned to the right.
-fn section(title: Str, numbers: Str, words: Str, take rows: List<List<Text>>) -> Text {
+pub fn section(title: Str, numbers: Str, words: Str, take rows: List<List<Text>>) -> Text {
   claim has_table(result, title, old rows)
 
   rows.insert(0, "{numbers} {words}".words().map(word => copy word))
