@@ -1,5 +1,6 @@
 import cli
 import error
+import exec
 import io
 import system
 import ./combine { Sweep }
@@ -11,6 +12,7 @@ import ./results { ProbeResult }
 import ./saved
 import ./slack { SlackEntry }
 import ./sweep
+import ./sweep_lock
 
 // Checks whether timer slack costs only the slack that is granted.
 type Command =
@@ -36,10 +38,30 @@ claim never uses sweep.run except [run_sweep]
 // Nothing else launches a process, so a plan that's refused launches none.
 claim never uses programs except [sweep.run]
 
+// Outside /proc, the one file that the runner writes is a new one, which it saves in one step.
+claim never uses files except [
+  files.read,
+  io.save_new,
+  saved.check_creatable,
+  sweep_lock.hold,
+  exec.start,
+  ProcFile,
+]
+
+claim never uses io.save_new except [save_sweep]
+
 table exit_code(verdict: Verdict) -> u8 {
   :on_time    => 0
   :late       => 1
   :incomplete => 3
+}
+
+spec fn is_code_of(code: Int, verdict: Verdict) -> Bool {
+  match verdict {
+    :on_time => code == 0
+    :late => code == 1
+    :incomplete => code == 3
+  }
 }
 
 // Returns the exit code, which is 4 in place of this one if the report is lost.
@@ -50,6 +72,10 @@ fn print_report(text: Str, code: u8) -> u8 {
 
 // Returns whether it was saved.
 fn save_sweep(file: Path, results: [ProbeResult]) -> Bool {
+  proved require saved.is_numbered(results)
+  claim before io.save_new(path, text, _) { path == file and saved.is_file_of(text, results) }
+  claim result == (io.save_new returned _)
+
   io.save_new(file, saved.encode(results)) catch e {
     Log.line("slack-sweep: the sweep couldn't be saved: {e}")
     return false
@@ -64,6 +90,14 @@ fn run_sweep(plan_file: Path, save_file: Path?) -> u8 {
   claim (result == 2) == (plan.parse never returned _ or saved.check_creatable failed _)
   claim result == 2 or sweep.run returned _
 
+  // A file is tried before the sweep, and saved after it, whatever becomes of the report.
+  claim before sweep.run(_) {
+    save_file is none or any saved.check_creatable(file) returned _ { file == save_file }
+  }
+
+  claim before save_sweep(file, results) { file == save_file and sweep.run returned results }
+  claim result == 2 or save_file is none or save_sweep returned _
+
   // Unless the report is lost, it's all that is printed, and the exit code is its verdict's.
   claim (result == 4) == (io.write_stdout failed _ or save_sweep returned false)
   claim before report.render(results) { sweep.run returned results }
@@ -72,11 +106,7 @@ fn run_sweep(plan_file: Path, save_file: Path?) -> u8 {
     or any report.render(_) returned text { io.printed() == text }
 
   claim every sweep.run(_) returned results {
-    result == 4 or match report.verdict(results) {
-      :on_time => result == 0
-      :late => result == 1
-      :incomplete => result == 3
-    }
+    result == 4 or is_code_of(result, report.verdict(results))
   }
 
   source = io.read(plan_file) catch e { return io.report(2, "slack-sweep: {e}") }
@@ -93,17 +123,46 @@ fn run_sweep(plan_file: Path, save_file: Path?) -> u8 {
 }
 
 fn read_sweep(file: Path) -> List<ProbeResult> {
+  claim before io.read(path, _) { path == file }
+  claim before saved.decode(source) {
+    any io.read(_, _) returned contents { contents == source }
+  }
+
+  claim succeeds == (saved.decode returned _)
+  claim if succeeds {
+    any saved.decode(_) returned results { results == result }
+  }
+
   source = io.read(file) catch e { fail error.other("{e}") }
   saved.decode(source) catch e { fail error.other("bad sweep in {file}: {e}") }
 }
 
 fn report_sweep(file: Path) -> u8 {
+  claim never uses programs
+  claim (result == 2) == (read_sweep failed _)
+  claim result != 2 or io.write_stdout never called
+  claim (result == 4) == (io.write_stdout failed _)
+
+  // It prints and exits as the run did that had these results.
+  claim before read_sweep(path) { path == file }
+  claim before report.render(results) { read_sweep returned results }
+  claim result is 2 | 4 or any report.render(_) returned text { io.printed() == text }
+  claim every read_sweep(_) returned results {
+    result == 4 or is_code_of(result, report.verdict(results))
+  }
+
   results = read_sweep(file) catch e { return io.report(2, "slack-sweep: {e}") }
   print_report(report.render(results), exit_code(report.verdict(results)))
 }
 
 // A sweep can't confirm itself, so one that's given twice is refused.
 fn read_sweeps(files: [cli.File]) -> List<Sweep> {
+  claim if succeeds {
+    result.size == files.size and every later in 0..result.size {
+      every earlier in 0..later { result[earlier].results != result[later].results }
+    }
+  }
+
   var sweeps = List<Sweep>()
   for file in files {
     results = read_sweep(file.path())
@@ -118,6 +177,22 @@ fn read_sweeps(files: [cli.File]) -> List<Sweep> {
 }
 
 fn combine_sweeps(files: [cli.File]) -> u8 {
+  claim never uses programs
+  claim (result == 2) == (read_sweeps failed _)
+  claim result != 2 or io.write_stdout never called
+  claim (result == 4) == (io.write_stdout failed _)
+
+  // What's printed, and the exit code, come from the judgments of just the sweeps that were read.
+  claim before combine.judge(sweeps) {
+    last read_sweeps returned given and identical(given, sweeps)
+  }
+
+  claim before combined_report.render(_, judgments) { combine.judge returned judgments }
+  claim result is 2 | 4 or any combined_report.render(_, _) returned text { io.printed() == text }
+  claim every combine.judge(_) returned judgments {
+    result == 4 or is_code_of(result, combined_report.verdict(judgments))
+  }
+
   sweeps = read_sweeps(files) catch e { return io.report(2, "slack-sweep: {e}") }
   judgments = combine.judge(sweeps)
   text = combined_report.render(sweeps, judgments)
@@ -128,6 +203,10 @@ fn main() -> u8 {
   // A good command line is always swept.
   claim every run_sweep(_, _) returned code { result == code }
   claim (cli.read<Command> returned :run(_, _)) == (run_sweep returned _)
+
+  // The other commands exit with their own codes too.
+  claim every report_sweep(_) returned code { result == code }
+  claim every combine_sweeps(_) returned code { result == code }
 
   command = cli.read<Command>("slack-sweep") catch e { return cli.report(e) }
   match command {

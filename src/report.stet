@@ -27,7 +27,7 @@ pub fn verdict(results: [ProbeResult]) -> Verdict {
 }
 
 // A probe's rows in the list of late wakeups, worded from the clock readings.
-spec fn rows_due(each: ProbeResult, delay: Int) -> [[[u8]]] {
+pub spec fn rows_due(each: ProbeResult, delay: Int) -> [[[u8]]] {
   sleeps = sleeps_of(each)
   limit = each.probe.slack + delay
   range_list(0, sleeps.size).filter(at => past_deadline(each, sleeps[at]) > limit).map(at => [
@@ -47,7 +47,7 @@ pub fn count_late(results: [ProbeResult], delay: Overshoot) -> Int {
 }
 
 // The text has a table with this title, laid out from a heading and exactly these rows.
-spec fn has_table(text: [u8], title: [u8], rows: [[[u8]]]) -> Bool {
+pub spec fn has_table(text: [u8], title: [u8], rows: [[[u8]]]) -> Bool {
   any unicode.format_table(cells, _) returned table {
     cells.size > 0 and cells[1..] == rows and text.contains("\n" + title + "\n" + table)
   }

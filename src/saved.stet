@@ -1,6 +1,7 @@
 // A sweep as it's kept in a file.
 import io
 import json { Json }
+import ./lateness { sleeps_of }
 import ./probe { Sleep }
 import ./results { Label, Outcome, ProbeResult }
 import ./units { Instant, Interval, Slack }
@@ -32,6 +33,36 @@ fn is_just_one(a: Bool, b: Bool, c: Bool) -> Bool {
   if a { not b and not c } else { b != c }
 }
 
+// The file's probe says all that the result does, apart from its number.
+spec fn stands_for(kept: SavedProbe, each: ProbeResult) -> Bool {
+  kept.pid == some(each.pid)
+    and kept.slack_ns == each.probe.slack
+    and kept.interval_ns == each.probe.interval
+    and match each.outcome {
+      :measured(sleeps) => kept.sleeps is some(times)
+        and times.size == sleeps.size
+        and every at in 0..times.size {
+          times[at].0 == sleeps[at].began and times[at].1 == sleeps[at].woke
+        }
+      :failed(reason) => kept.failed == reason
+      :killed(reason) => kept.killed == reason
+    }
+}
+
+spec fn holds(sweep: SavedSweep, results: [ProbeResult]) -> Bool {
+  sweep.probes.size == results.size
+    and every at in 0..results.size { stands_for(sweep.probes[at], results[at]) }
+}
+
+pub spec fn is_numbered(results: [ProbeResult]) -> Bool {
+  every at in 0..results.size { results[at].probe.number == at + 1 }
+}
+
+pub spec fn is_file_of(text: [u8], results: [ProbeResult]) -> Bool {
+  is_numbered(results)
+    and any sweep: SavedSweep { json.spells(text, sweep) and holds(sweep, results) }
+}
+
 fn SavedProbe.outcome(self) -> Outcome {
   if @sleeps is some(sleeps) {
     return :measured(sleeps.map(sleep => Sleep { began: sleep.0, woke: sleep.1 }))
@@ -42,6 +73,8 @@ fn SavedProbe.outcome(self) -> Outcome {
 }
 
 fn SavedProbe.result(self, number: Int) -> ProbeResult {
+  claim stands_for(self, result) and result.probe.number == number
+
   probe = Label { number, slack: @slack_ns, interval: @interval_ns }
   ProbeResult { probe, pid: @pid else panic("a probe has a pid"), outcome: @outcome() }
 }
@@ -53,15 +86,26 @@ Damaged is Shown {
   fn text(self) -> LogLine { "it's cut short, or isn't in the form of a saved sweep" }
 }
 
+fn SavedSweep.into_results(take self) -> List<ProbeResult> {
+  claim holds(old self, result) and is_numbered(result)
+
+  // Each probe's memory is freed as it's converted, since a sweep can take gigabytes.
+  var results = List<ProbeResult>()
+  for probe in take @probes { results.push(probe.result(results.size + 1)) }
+  results
+}
+
 pub fn decode(source: [u8]) -> List<ProbeResult> {
+  // A saved sweep reads back as just the results that were saved, and so gives the same report.
+  claim every original: List<ProbeResult> {
+    if is_file_of(source, original) { succeeds and result == original }
+  }
+
   sweep = json.decode_strict<SavedSweep>(source) catch json.Error { cause: :too_large, .. } {
     fail Damaged {}
   }
 
-  // Each probe's memory is freed as it's converted, since a sweep can take gigabytes.
-  var results = List<ProbeResult>()
-  for probe in take sweep.probes { results.push(probe.result(results.size + 1)) }
-  results
+  sweep.into_results()
 }
 
 // The monotonic clock never does this, but a file that `decode` would refuse mustn't be saved.
@@ -72,6 +116,9 @@ ClockWentBack is Shown {
 }
 
 fn SavedProbe.of(each: ProbeResult) -> SavedProbe {
+  claim fails == sleeps_of(each).any(sleep => sleep.woke < sleep.began)
+  claim if succeeds { stands_for(result, each) }
+
   (pid, slack_ns, interval_ns) = (some(each.pid), each.probe.slack, each.probe.interval)
   match each.outcome {
     :measured(sleeps) => {
@@ -85,7 +132,9 @@ fn SavedProbe.of(each: ProbeResult) -> SavedProbe {
 }
 
 pub fn encode(results: [ProbeResult]) -> Text {
-  json.encode(SavedSweep { probes: results.map(each => SavedProbe.of(each)) }) + "\n"
+  claim if succeeds and is_numbered(results) { is_file_of(result, results) }
+
+  json.encode(SavedSweep { probes: results.map(each => SavedProbe.of(each)) })
 }
 
 data Abandoned {}
