@@ -31,15 +31,70 @@ The report begins like this. A table of the late wakeups follows if there are an
      1000000     4/4      200   22812     985252   1051039   1060946     0
     10000000     4/4      200  124627    7986839  10047440  10075020     0
 
-`probes` is how many were measured, out of how many were planned. Probes compete for the CPUs, so thousands of them raise the baseline delay. The run's worst delay can hit any probe, so a few late wakeups are common on a healthy machine. Look at their `excess_ns`, and run the sweep again, before you blame slack.
+`probes` is how many were measured, out of how many were planned. Probes compete for the CPUs, so thousands of them raise the baseline delay. The run's worst delay can hit any probe, so a few late wakeups are common on a healthy machine. Look at their `excess_ns`, and combine several sweeps as below, before you blame slack.
 
 | Exit code | Meaning |
 |-|-|
 | 0 | Every probe was measured, and no wakeup was late |
 | 1 | Every probe was measured, and some wakeup was late |
-| 2 | The plan or the command line is wrong, or `main.foreign` is missing |
+| 2 | The plan or the command line is wrong, the file for `--save` exists or can't be created, or `main.foreign` is missing |
 | 3 | Some probe failed or was killed |
-| 4 | The report couldn't be written |
+| 4 | The report couldn't be written, or the sweep couldn't be saved |
+
+## Saving a sweep
+`run PLAN --save FILE` also saves the sweep as JSON, whatever its verdict. The file is written once the probes have ended. It appears whole or not at all, and never replaces a file. If the save fails, the report is still printed. Apart from spacing, it looks like this:
+
+    {"probes": [
+     {"pid": 71, "slack_ns": 1, "interval_ns": 1000, "sleeps": [[5000, 6300]]},
+     {"pid": null, "slack_ns": 50, "interval_ns": 1000, "failed": "it couldn't be started"}]}
+
+Probes are in the report's order. Each has `sleeps`, with every sleep's start and wake time in nanoseconds, or else `failed` or `killed`, with the report's words. The times can pass 2^53, so plot them with a reader that keeps whole numbers exact.
+
+`report FILE` prints that sweep's report again, byte for byte, and exits with its verdict's code.
+
+## Combining sweeps
+One sweep can't tell a fault from chance, so save several and judge them together. Their plans may differ.
+
+    for n in 1 2 3 4 5; do tmp/main run tmp/plan.json --save tmp/sweep$n.json > /dev/null; done
+    tmp/main combine tmp/sweep?.json
+
+That prints:
+
+    Pairs: 0 late, 0 sometimes, 8 on time, 0 unknown
+
+    Sweeps
+    sweep  probes  baseline_ns  late  file
+        1   16/16      2381152     0  tmp/sweep1.json
+        2   16/16       402715     0  tmp/sweep2.json
+        3   16/16       784677     0  tmp/sweep3.json
+        4   16/16       678513     0  tmp/sweep4.json
+        5   16/16       858602     0  tmp/sweep5.json
+
+    Overshoot by pair
+    slack_ns  interval_ns  wakeups  median_ns    max_ns   full  late  late_sweeps  verdict
+           1      1000000    12974      33177   2381152  12974     0          0/5  on time
+           1     20000000      684      47660    777166    684     0          0/5  on time
+       50000      1000000      500      80157    431247    484     0          0/5  on time
+       50000     20000000      500      83191    605380    493     0          0/5  on time
+     1000000      1000000      500     923062   1465692    181     0          0/5  on time
+     1000000     20000000      500    1038149   2268754    313     0          0/5  on time
+    10000000      1000000      500    7700326  11336107     97     0          0/5  on time
+    10000000     20000000      500    8325083  10243233    132     0          0/5  on time
+
+A sweep *judges* a pair of a slack and an interval if it has a baseline delay and a measured probe of that pair. Only those sweeps count in the pair's row, each with its own baseline delay. `full` counts the wakeups that overshot by at least the slack, which shows whether it was ever used up. `late_sweeps` is how many sweeps had a late wakeup, out of how many judge the pair.
+
+| Verdict | Meaning | Exit code |
+|-|-|-|
+| `unknown` | Fewer than two sweeps judge the pair | 3 if any pair is |
+| `late` | All that judge it had a late wakeup | Otherwise 1 if any pair is |
+| `sometimes` | Some did | Otherwise 0 |
+| `on time` | None did | Otherwise 0 |
+
+**Chance can still give `late`,** though less often with more sweeps.
+
+`report` and `combine` launch nothing and need no privileges. They exit with 2 and print no report if a file can't be read or isn't a whole sweep, or if two files have all the same values. They exit with 4 if their output is lost.
+
+A wakeup takes 30 to 40 bytes in the file, so about 125 MB for a probe that sleeps for an hour at 1 ms. It takes about 65 bytes of memory while its sweep is saved and 55 while it's read, and `combine` keeps 16 of those. Five such sweeps of four probes each were combined here in 9 s and 1.7 GB.
 
 ## The baseline's extra wakeups
 After its planned wakeups, a baseline probe goes on sleeping at its own interval until every probe with slack has finished its sleeps, failed or been killed. Then it finishes the sleep that it's in. So a stall late in the sweep counts toward the baseline delay too. Extra wakeups count like any others, and never get a probe killed. Once it's due to stop, it has its timeout again to do so.
@@ -69,13 +124,24 @@ This has costs:
 
 **Probes and exit codes**
 - Each probe has a number of its own, one result, and one row in the table of probes, which says whether it was measured, failed or killed. The three counts at the top agree with those rows.
-- A good command line runs the sweep, and then exit codes 0, 1 and 3 mean that the whole report was written. It's 3 exactly if a probe wasn't measured or there's no baseline delay, and otherwise 1 exactly if a wakeup was late. A sweep whose report can't be written exits with 4, and a plan that's refused exits with 2 and launches nothing.
+- A good `run` command line runs the sweep, and then exit codes 0, 1 and 3 mean that the whole report was written, and that any save succeeded. It's 3 exactly if a probe wasn't measured or there's no baseline delay, and otherwise 1 exactly if a wakeup was late. A sweep whose report can't be written or whose save fails exits with 4. A plan or a file for `--save` that's refused exits with 2 and launches nothing.
+
+**Saved sweeps**
+- With `--save`, the file is tried before any probe is launched, and the save is made after the sweep, even if the report is lost. The report is printed even if the save fails.
+- What's saved reads back as exactly the results that the run's report was made from. `report` makes its report and its verdict from what it reads, with the same code as the run. So they're the same, if the file is unchanged.
+- The file is only ever saved by the library's call for a new file. That this call is all or nothing, and replaces no file, is only tested.
+- `report` and `combine` launch nothing. If they refuse a file, they exit with 2 and print nothing on standard output, and if their output is lost, they exit with 4. Which files they refuse is only tested, except that `combine` never takes two with the same values.
+
+**Combined sweeps**
+- Every pair in any of the sweeps has a row. Its `late` counts exactly the pair's wakeups that their own sweeps' reports list, and its `late_sweeps` counts the sweeps that list one, out of those that judge it.
+- Each verdict and the exit code follow from those counts, as in the table above. So a pair is only `late` if at least two sweeps list one of its wakeups and none clears it, and only `on time` if no sweep lists one.
 
 **Where the proofs stop**
 - They begin at `main`. Stet's runtime can end the program before that, and uses exit code 1 if it has too few descriptors to load the C function.
 - They take Linux's answers as given: the pids, the clock, and what /proc holds. If another program changes a probe's slack and puts it back before the sleeps are over, the runner doesn't notice.
 - The write to /proc is a short C function, src/proc_file.c. It's proved to be given the right pid and slack. It runs inside the runner, so the proofs assume that it behaves.
 - They follow each table's rows into the library function that lines up the columns, and its text into the output. That it prints every row is only tested, with up to 12,000 rows.
+- On a disk that has neither hard links nor a rename that refuses to replace, the library looks and then renames. There a save could replace a file that was made just then.
 - They don't say that a sweep ends, or that a healthy probe gets measured.
 
 ## What's only tested
@@ -83,8 +149,10 @@ This has costs:
 - Reading a slack back from /proc, and recognizing a real-time process or another pid namespace's /proc. Such a /proc is only simulated, and so is a kernel that shows a slack for a real-time process.
 - That each probe is started with its planned interval, that "go" reaches the right process, that the probes start, sleep and report in step, passing the wake times to the runner, the timeouts, the runner's raised priority, and telling a failed probe from a killed one.
 - The table of overshoot by slack, the line that shows the baseline delay, the reasons for failures, the log, and the exit code for a wrong command line.
-- All that depends on Linux, by the scripts in test/. They watch the real system calls, run 1,000 probes, and look up slacks from 1 ns to 31 years while the probes sleep. They check that the probes and the runner are idle during the sleeps. They kill probes, change one's slack, freeze one until its wakeup is late, freeze a baseline probe in its extra sleeps, freeze and interrupt the runner, and lose its report. They also run it under a real-time policy, and without CAP_SYS_NICE, enough descriptors or the probe program. Most skip themselves if they aren't allowed to set a slack.
-- That baseline probes which fill every CPU get no probe killed, by slow/crowded.sh. It has to be run by hand.
+- The names and the form of a saved file, refusing one that's cut short or wrong, and finding out whether a file can be created. Saves are tried with kills, power cuts, a full disk and two runs that want the same name.
+- In `combine`, that each file's own sweep is shown under its name, the line of counts, the table of sweeps, the order of the pairs and that none is repeated, and the columns `wakeups`, `median_ns`, `max_ns` and `full`.
+- All that depends on Linux, by the scripts in test/. They watch the real system calls, run 1,000 probes, and look up slacks from 1 ns to 31 years while the probes sleep. They check that the probes and the runner are idle during the sleeps. They kill probes, change one's slack, freeze one until its wakeup is late, freeze a baseline probe in its extra sleeps, freeze and interrupt the runner, and lose its report. They check that no file is written during the sleeps, kill the runner as it saves, and read and combine sweeps of 3.6 million wakeups a probe. They also run it under a real-time policy, and without CAP_SYS_NICE, enough descriptors or the probe program. Most skip themselves if they aren't allowed to set a slack.
+- That baseline probes which fill every CPU get no probe killed, by slow/crowded.sh, and that files of over 1 GiB are read, by slow/huge.sh. Those have to be run by hand.
 
 ## What's checked at run time
 The arithmetic and indexes that the compiler couldn't prove safe, and that every probe has ended before its outcome is worked out. If such a check fails, the runner exits with 101 and there's no report.
