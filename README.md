@@ -83,14 +83,14 @@ That prints:
 
 A sweep *judges* a pair of a slack and an interval if it has a baseline delay and a measured probe of that pair. Only those sweeps count in the pair's row, each with its own baseline delay. `full` counts the wakeups that overshot by at least the slack, which shows whether it was ever used up. `late_sweeps` is how many sweeps had a late wakeup, out of how many judge the pair.
 
-| Verdict | Meaning | Exit code |
-|-|-|-|
-| `unknown` | Fewer than two sweeps judge the pair | 3 if any pair is |
-| `late` | All that judge it had a late wakeup | Otherwise 1 if any pair is |
-| `sometimes` | Some did | Otherwise 0 |
-| `on time` | None did | Otherwise 0 |
+| Verdict | Meaning |
+|-|-|
+| `unknown` | Fewer than two sweeps judge the pair |
+| `late` | All that judge it had a late wakeup |
+| `sometimes` | Some did |
+| `on time` | None did |
 
-**Chance can still give `late`,** though less often with more sweeps.
+The exit code is 3 if any pair is `unknown`, else 1 if any is `late`, else 0. **Chance can still give `late`,** though less often with more sweeps.
 
 `report` and `combine` launch nothing and need no privileges. They exit with 2 and print no report if a file can't be read or isn't a whole sweep, or if two files have all the same values. They exit with 4 if their output is lost.
 
@@ -134,7 +134,7 @@ This has costs:
 
 **Combined sweeps**
 - Every pair in any of the sweeps has a row. Its `late` counts exactly the pair's wakeups that their own sweeps' reports list, and its `late_sweeps` counts the sweeps that list one, out of those that judge it.
-- Each verdict and the exit code follow from those counts, as in the table above. So a pair is only `late` if at least two sweeps list one of its wakeups and none clears it, and only `on time` if no sweep lists one.
+- Each verdict and the exit code follow from those counts, as described above. So a pair is only `late` if at least two sweeps list one of its wakeups and none clears it, and only `on time` if no sweep lists one.
 
 **Where the proofs stop**
 - They begin at `main`. Stet's runtime can end the program before that, and uses exit code 1 if it has too few descriptors to load the C function.

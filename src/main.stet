@@ -204,7 +204,15 @@ fn main() -> u8 {
   claim every run_sweep(_, _) returned code { result == code }
   claim (cli.read<Command> returned :run(_, _)) == (run_sweep returned _)
 
-  // The other commands exit with their own codes too.
+  // It's saved exactly if the command line asks for that.
+  claim before run_sweep(_, save_file) {
+    last cli.read<Command> returned :run(_, options)
+      and (save_file is none) == (options.save is none)
+  }
+
+  // The other commands are always carried out too, and exit with their own codes.
+  claim (cli.read<Command> returned :report(_)) == (report_sweep returned _)
+  claim (cli.read<Command> returned :combine(_)) == (combine_sweeps returned _)
   claim every report_sweep(_) returned code { result == code }
   claim every combine_sweeps(_) returned code { result == code }
 
