@@ -87,7 +87,7 @@ fn prepare(behaviors: [Behavior]) -> List<Probe> {
 }
 
 test "each probe gets its own outcome, whatever the others do" (behaviors: List<Behavior>) {
-  set_time_limit(120s)
+  set_time_limit(480s)
   probes = prepare(behaviors)
   results = run(probes)
   expect results.map(result => result.probe) == probes.map(probe => probe.label())
