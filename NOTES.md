@@ -1,7 +1,7 @@
 # Notes
 
 ## Open questions about the spec
-- **Is a saved file refused when each value is possible, but the whole isn't?** We read "a slack, interval or time that no sweep could have" one value at a time. So sleeps that overlap, a wakeup before its deadline, any whole number as a pid, and probes that no one plan would call for are all accepted. The ticket's own cases have an early wakeup and an uneven plan. It follows that a probe or a sleep that someone has edited out of a file isn't missed.
+None.
 
 The owner has settled these:
 - **No slack is 1 ns.** Linux takes a written 0 to mean "go back to the default", which is usually 50 µs.
@@ -9,21 +9,24 @@ The owner has settled these:
 - **The baseline delay is the largest overshoot with no slack,** over all intervals, with no margin. So a healthy machine may still exit with 1.
 - **Two limits stay as README.md gives them:** a slack that's changed and put back during the sleeps isn't noticed, and Stet's runtime exits with 1 if it has too few descriptors to start.
 - **A baseline probe may print one line** between its planned sleeps and its extra ones.
+- **A saved file is checked one value at a time.** So sleeps that overlap, a wakeup before its deadline, any whole number as a pid, and probes that no one plan would call for are all accepted, and a probe or a sleep that someone has edited out isn't missed. The other limits on saved files, here and in README.md, stay too.
 
 ## Rules that must always hold
 1. No probe starts a timed sleep until its slack has been written and read back. The runner never changes that slack afterward.
 2. A probe whose slack couldn't be set is reported, and is never measured.
 3. Overshoot is the wake time minus the intended deadline, in whole nanoseconds.
 4. A wakeup is flagged exactly when its overshoot exceeds its granted slack plus the baseline delay.
-5. The baseline delay counts every wakeup of every measured probe that was granted no slack, and no other.
-6. Every probe that was launched appears once in the report, as measured, failed or killed at its timeout.
+5. The baseline delay counts every wakeup of every measured probe that was granted no slack, and no other. That holds in a report of one interval too, so a wakeup is late there exactly when the whole report lists it.
+6. Every probe that was launched appears once in the report, as measured, failed or killed at its timeout. A report of one interval has each probe with that interval once, and no other.
 7. A sleeping probe does nothing else, and the runner doesn't poll for it, since that would be measured as delay. Outside any timed span, a baseline probe may say that its planned sleeps are over, and check whether to stop before an extra sleep. The runner writes no file while probes sleep.
 8. No measured baseline probe stops sleeping while a probe with slack is still sleeping.
 9. Every sweep ends, and no probe is killed for another's slowness.
-10. `report` gives byte for byte the report that the saved run printed, with the same verdict.
+10. Without `--interval`, `report` gives byte for byte the report that the saved run printed, with the same verdict.
 11. In `combine`, a wakeup is late exactly when its own sweep's report lists it. No sweep's baseline delay affects another's.
 12. No part of a sweep ever passes for a whole one. A saved file appears whole or not at all, and never replaces a file.
 13. A sweep can't confirm itself: `combine` refuses two with all the same values.
+14. A probe has the same number however its sweep is shown.
+15. A report of one interval always says so in its first line.
 
 ## Other rules
 - Each sleep's deadline is the monotonic clock just before it, plus the interval. So one late wakeup doesn't make the next one late.
@@ -49,3 +52,4 @@ The owner has settled these:
 - A sweep is saved before its report is printed. Exit code 4 outranks the verdict's.
 - In a saved file, a slack is from 1 to 10^18 ns, an interval is a whole number of microseconds from 1,000 to 10^18 ns, and a time is from 0 to 2^62 ns. Every probe needs its `pid`, and nothing else may be null. An unknown or repeated name is refused. A number from 2^53 up may be in quotes, which is how JavaScript keeps it exact.
 - Two sweeps have the same values if they have the same probes in the same order, pids included. `combine` reads its files in order, and stops at the first that it refuses.
+- `report --interval` checks its TIME before it reads the file, and then checks the whole file, including the probes that it won't show. If the option is given twice, the last one counts.
