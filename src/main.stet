@@ -100,10 +100,10 @@ fn run_sweep(plan_file: Path, save_file: Path?) -> u8 {
 
   // Unless the report is lost, it's all that is printed, and the exit code is its verdict's.
   claim (result == 4) == (io.write_stdout failed _ or save_sweep returned false)
-  claim before report.render(results) { sweep.run returned results }
+  claim before report.render(results, only) { sweep.run returned results and only is none }
   claim result == 2
     or io.write_stdout failed _
-    or any report.render(_) returned text { io.printed() == text }
+    or any report.render(_, _) returned text { io.printed() == text }
 
   claim every sweep.run(_) returned results {
     result == 4 or is_code_of(result, report.verdict(results))
@@ -145,8 +145,8 @@ fn report_sweep(file: Path) -> u8 {
 
   // It prints and exits as the run did that had these results.
   claim before read_sweep(path) { path == file }
-  claim before report.render(results) { read_sweep returned results }
-  claim result is 2 | 4 or any report.render(_) returned text { io.printed() == text }
+  claim before report.render(results, only) { read_sweep returned results and only is none }
+  claim result is 2 | 4 or any report.render(_, _) returned text { io.printed() == text }
   claim every read_sweep(_) returned results {
     result == 4 or is_code_of(result, report.verdict(results))
   }

@@ -2,23 +2,38 @@
 import unicode { Align }
 import ./lateness { past_deadline, percentile, sleeps_of }
 import ./results { ProbeResult }
-import ./units { Overshoot, no_slack }
+import ./units { Interval, Overshoot, no_slack }
 
 pub type Verdict = on_time | late | incomplete
 
-pub fn verdict(results: [ProbeResult]) -> Verdict {
-  // A sweep only passes if every probe was measured, and no wakeup was late.
+// The probes that a report shows, in their order. With no interval, that's all of them.
+spec fn shown(results: [ProbeResult], interval: Interval?) -> [ProbeResult] {
+  if interval is some(only) { results.filter(each => each.probe.interval == only) } else { results }
+}
+
+// With an interval, it judges just those probes, but still by the whole sweep's baseline delay.
+pub fn verdict(results: [ProbeResult], interval: Interval? = none) -> Verdict {
+  // A report only passes if every probe in it was measured, and no wakeup in it was late.
   claim (result is :on_time)
-    == (results.all(each => each.outcome is :measured(_))
+    == (shown(results, interval).all(each => each.outcome is :measured(_))
       and lateness.baseline_delay(results) is some(delay)
-      and results.all(each => lateness.late_wakeups(each, delay).is_empty()))
+      and shown(results, interval).all(each => lateness.late_wakeups(each, delay).is_empty()))
 
   claim (result is :incomplete)
-    == (results.any(each => each.outcome is not :measured(_))
+    == (shown(results, interval).any(each => each.outcome is not :measured(_))
       or lateness.baseline_delay(results) is none)
 
-  if results.any(each => each.outcome is not :measured(_)) { return :incomplete }
   delay = lateness.baseline_delay(results) else return :incomplete
+  only = interval else return verdict_on(results, delay)
+  verdict_on(with_interval(results, only), delay)
+}
+
+fn with_interval(results: [ProbeResult], interval: Interval) -> List<ProbeResult> {
+  results.filter(each => each.probe.interval == interval)
+}
+
+fn verdict_on(results: [ProbeResult], delay: Overshoot) -> Verdict {
+  if results.any(each => each.outcome is not :measured(_)) { return :incomplete }
   if results.any(each => not lateness.late_wakeups(each, delay).is_empty()) {
     :late
   } else {
@@ -61,13 +76,11 @@ pub fn section(title: Str, numbers: Str, words: Str, take rows: List<List<Text>>
   "\n{title}\n{unicode.format_table(rows, List.filled(numbers.words().count(), Align.right))}"
 }
 
-spec fn has_outcome_counts(text: [u8], results: [ProbeResult]) -> Bool {
+spec fn outcome_counts(results: [ProbeResult]) -> [u8] {
   measured = signed_decimal(results.count(each => each.outcome is :measured(_)))
   failed = signed_decimal(results.count(each => each.outcome is :failed(_)))
   killed = signed_decimal(results.count(each => each.outcome is :killed(_)))
-  text.starts_with(
-    "Probes: " + measured + " measured, " + failed + " failed, " + killed + " killed\n"
-  )
+  "Probes: " + measured + " measured, " + failed + " failed, " + killed + " killed\n"
 }
 
 spec fn has_late_count(text: [u8], count: Int) -> Bool {
@@ -75,7 +88,7 @@ spec fn has_late_count(text: [u8], count: Int) -> Bool {
 }
 
 fn summary(results: [ProbeResult], baseline: Overshoot?) -> Text {
-  claim has_outcome_counts(result, results)
+  claim result.starts_with(outcome_counts(results))
   claim if baseline is some(delay) {
     has_late_count(result, results.flat_map(each => rows_due(each, delay)).size)
   }
@@ -190,32 +203,47 @@ fn probe_section(results: [ProbeResult]) -> Text {
   section("Probes", "probe pid slack_ns interval_ns", "outcome", results.map(probe_row))
 }
 
-pub fn render(results: [ProbeResult]) -> Text {
-  // Every late wakeup is listed and counted, and no other wakeup is.
+fn render_probes(results: [ProbeResult], baseline: Overshoot?) -> Text {
+  late = baseline.map(delay => late_section(results, delay)) else ""
+  summary(results, baseline) + slack_section(results, baseline) + late + probe_section(results)
+}
+
+// What comes before the counts of probes. In the report of a whole sweep, nothing does.
+spec fn heading(results: [ProbeResult], interval: Interval?) -> [u8] {
+  only = interval else return []
+  counts = signed_decimal(shown(results, interval).size) + " of " + signed_decimal(results.size)
+  "Interval: " + signed_decimal(only) + " ns, " + counts + " probes\n"
+}
+
+// With an interval, it shows just those probes, but the baseline delay is still the whole sweep's.
+pub fn render(results: [ProbeResult], interval: Interval? = none) -> Text {
+  spec probes = shown(results, interval)
+
+  // Every late wakeup of those probes is listed and counted, and no other wakeup is.
   claim if lateness.baseline_delay(results) is some(delay) {
-    due = results.flat_map(each => rows_due(each, delay))
+    due = probes.flat_map(each => rows_due(each, delay))
     has_late_count(result, due.size) and (due.is_empty() or has_table(result, "Late wakeups", due))
   }
 
   claim every section(title, _, _, rows) returned _ {
     title != "Late wakeups"
       or (lateness.baseline_delay(results) is some(delay)
-        and rows == results.flat_map(each => rows_due(each, delay)))
+        and rows == probes.flat_map(each => rows_due(each, delay)))
   }
 
   // Each probe has one line, which says what became of it, and is counted under that outcome.
-  claim has_outcome_counts(result, results)
+  claim result.starts_with(heading(results, interval) + outcome_counts(probes))
   claim any section(title, _, _, rows) returned _ {
     title == "Probes" and has_table(result, title, rows)
   }
 
   claim every section(title, _, _, rows) returned _ {
     title != "Probes"
-      or (rows.size == results.size
-        and every at in 0..rows.size { is_row_of(rows[at], results[at]) })
+      or (rows.size == probes.size and every at in 0..rows.size { is_row_of(rows[at], probes[at]) })
   }
 
   baseline = lateness.baseline_delay(results)
-  late = baseline.map(delay => late_section(results, delay)) else ""
-  summary(results, baseline) + slack_section(results, baseline) + late + probe_section(results)
+  only = interval else return render_probes(results, baseline)
+  chosen = with_interval(results, only)
+  "Interval: {only} ns, {chosen.size} of {results.size} probes\n" + render_probes(chosen, baseline)
 }

@@ -155,3 +155,88 @@ test "the median, the 99th percentile and the largest each have their own column
   report = render([measured(1, 1, 1000, List.filled_by(1000, at => 1000 - at))])
   expect rows_under("Overshoot by slack", report, 8) == ["1 1/1 1000 1 500 990 1000 0"]
 }
+
+test "one interval is judged by the whole sweep's baseline delay" {
+  results = [
+    measured(1, 1, 1000, [95]),
+    measured(2, 500, 1000, [9000]),
+    measured(3, 1, 2000, [10]),
+    measured(4, 500, 2000, [595, 596]),
+  ]
+
+  expect render(results, 2000) == """
+    Interval: 2000 ns, 2 of 4 probes
+    Probes: 2 measured, 0 failed, 0 killed
+    Baseline delay: 95 ns, the largest overshoot with no slack (1 ns)
+    Late wakeups: 1
+
+    Overshoot by slack
+    slack_ns  probes  wakeups  min_ns  median_ns  p99_ns  max_ns  late
+           1     1/1        1      10         10      10      10     0
+         500     1/1        2     595        595     596     596     1
+
+    Late wakeups
+    probe  slack_ns  interval_ns  wakeup  overshoot_ns  excess_ns
+        4       500         2000       2           596          1
+
+    Probes
+    probe  pid  slack_ns  interval_ns  outcome
+        3  103         1         2000  measured
+        4  104       500         2000  measured
+
+    """
+}
+
+test "an interval with no measured baseline probe of its own is still judged" {
+  others = [unmeasured(1, 1, killed_at(1s)), measured(2, 1, 3000, [95])]
+  expect verdict(others + [measured(3, 500, 2000, [595])], 2000) == :on_time
+  expect verdict(others + [measured(3, 500, 2000, [596])], 2000) == :late
+  expect verdict(others, 1000) == :incomplete
+}
+
+test "with no baseline at any interval, one interval isn't judged" {
+  results = [unmeasured(1, 1, killed_at(1s)), measured(2, 500, 2000, [9000])]
+  expect verdict(results, 2000) == :incomplete
+  expect render(results, 2000).starts_with("""
+    Interval: 2000 ns, 1 of 2 probes
+    Probes: 1 measured, 0 failed, 0 killed
+    Baseline delay: unknown, since no probe without slack was measured
+    Late wakeups: unknown
+    """)
+}
+
+type Micros = Int where 1 <= it <= 3
+
+test "one interval has just its own rows of the whole report" (drawn: List<(Micros, Drawn)>) {
+  results = List.filled_by(drawn.size, at => {
+    (micros, probe) = drawn[at]
+    each = measured(at + 1, probe.slack, 1000 * micros, probe.overshoots.map(nanos => Int(nanos)))
+    if probe.overshoots.is_empty() { ProbeResult { ..each, outcome: killed_at(1s) } } else { each }
+  })
+
+  whole = render(results)
+  delay = drawn.filter(each => each.1.slack == 1).flat_map(each => each.1.overshoots).max()
+  for micros in 1..=3 {
+    interval = Interval(1000 * micros)
+    own = drawn.filter(each => each.0 == micros).map(each => each.1)
+    killed = own.count(each => each.overshoots.is_empty())
+    late = rows_under("Late wakeups", whole, 6).filter(row => row.words().get(2) == "{interval}")
+    probes = rows_under("Probes", whole, 5).filter(row => row.words().get(3) == "{interval}")
+
+    report = render(results, interval)
+    expect report.lines()[..4] == [
+      "Interval: {interval} ns, {own.size} of {drawn.size} probes",
+      "Probes: {own.size - killed} measured, 0 failed, {killed} killed",
+      whole.lines()[1],
+      if delay is none { "Late wakeups: unknown" } else { "Late wakeups: {late.size}" },
+    ]
+
+    expect rows_under("Overshoot by slack", report, 8) == expected_slack_rows(own, delay)
+    expect rows_under("Late wakeups", report, 6) == late
+    expect rows_under("Probes", report, 5) == probes
+
+    judged: Verdict = if late.is_empty() { :on_time } else { :late }
+    expect verdict(results, interval)
+      == if killed > 0 or delay is none { :incomplete } else { judged }
+  }
+}
