@@ -5,7 +5,7 @@ import io
 import system
 import ./combine { Sweep }
 import ./combined_report
-import ./plan
+import ./plan { PlannedInterval }
 import ./proc_file { ProcFile }
 import ./report { Verdict }
 import ./results { ProbeResult }
@@ -13,13 +13,14 @@ import ./saved
 import ./slack { SlackEntry }
 import ./sweep
 import ./sweep_lock
+import ./units { Interval }
 
 // Checks whether timer slack costs only the slack that is granted.
 type Command =
   // run the sweep that a JSON plan describes, and print its report
   | run(plan: cli.File, RunOptions)
-  | report(file: cli.File)      // print the report of a saved sweep
-  | combine(files: SweepFiles)  // judge two or more saved sweeps together
+  | report(file: cli.File, ReportOptions)  // print the report of a saved sweep
+  | combine(files: SweepFiles)             // judge two or more saved sweeps together
 
 type SweepFiles = List<cli.File> where it.size >= 2, "takes two or more sweeps"
 
@@ -27,8 +28,13 @@ data RunOptions {
   save: cli.File?,  // also save the sweep in this new file
 }
 
+data ReportOptions {
+  interval: PlannedInterval?,  // show only the probes with this interval, such as 20ms
+}
+
 Command is cli.Cli
 RunOptions is cli.Cli { save as "--save FILE" }
+ReportOptions is cli.Cli { interval as "--interval TIME" }
 
 // Only a sweep writes a slack, so its claims about those writes hold for the whole program.
 claim never uses SlackEntry.write except [sweep.run]
@@ -137,22 +143,41 @@ fn read_sweep(file: Path) -> List<ProbeResult> {
   saved.decode(source) catch e { fail error.other("bad sweep in {file}: {e}") }
 }
 
-fn report_sweep(file: Path) -> u8 {
+fn check_has_interval(file: Path, results: [ProbeResult], interval: Interval) {
+  claim succeeds == results.any(each => each.probe.interval == interval)
+
+  intervals = Set.of(results.map(each => each.probe.interval))
+  if intervals.has(interval) { return }
+
+  listed = system.unquoted_line(intervals.keys().sorted().map(nanos => "{nanos}").join(", "))
+  fail error.other("no probe in {file} has an interval of {interval} ns. It has {listed} ns")
+}
+
+fn report_sweep(file: Path, interval: Interval?) -> u8 {
   claim never uses programs
-  claim (result == 2) == (read_sweep failed _)
+  claim (result == 2) == (read_sweep failed _ or check_has_interval failed _)
   claim result != 2 or io.write_stdout never called
   claim (result == 4) == (io.write_stdout failed _)
 
-  // It prints and exits as the run did that had these results.
+  // A sweep that was read is refused exactly if it has no probe to show.
+  claim every read_sweep(_) returned results {
+    (result == 2) == (interval is some(only) and results.all(each => each.probe.interval != only))
+  }
+
+  // With no interval, it prints and exits as the run did that had these results.
   claim before read_sweep(path) { path == file }
-  claim before report.render(results, only) { read_sweep returned results and only is none }
+  claim before report.render(results, only) { read_sweep returned results and only == interval }
   claim result is 2 | 4 or any report.render(_, _) returned text { io.printed() == text }
   claim every read_sweep(_) returned results {
-    result == 4 or is_code_of(result, report.verdict(results))
+    result is 2 | 4 or is_code_of(result, report.verdict(results, interval))
   }
 
   results = read_sweep(file) catch e { return io.report(2, "slack-sweep: {e}") }
-  print_report(report.render(results), exit_code(report.verdict(results)))
+  if interval is some(only) {
+    check_has_interval(file, results, only) catch e { return io.report(2, "slack-sweep: {e}") }
+  }
+
+  print_report(report.render(results, interval), exit_code(report.verdict(results, interval)))
 }
 
 // A sweep can't confirm itself, so one that's given twice is refused.
@@ -210,16 +235,22 @@ fn main() -> u8 {
       and (save_file is none) == (options.save is none)
   }
 
+  // A report is of one interval exactly if the command line asks for that, and then of that one.
+  claim before report_sweep(_, interval) {
+    last cli.read<Command> returned :report(_, options) and interval == options.interval?.ns
+  }
+
   // The other commands are always carried out too, and exit with their own codes.
-  claim (cli.read<Command> returned :report(_)) == (report_sweep returned _)
+  claim (cli.read<Command> returned :report(_, _)) == (report_sweep returned _)
   claim (cli.read<Command> returned :combine(_)) == (combine_sweeps returned _)
-  claim every report_sweep(_) returned code { result == code }
+  claim every report_sweep(_, _) returned code { result == code }
   claim every combine_sweeps(_) returned code { result == code }
 
   command = cli.read<Command>("slack-sweep") catch e { return cli.report(e) }
   match command {
     :run(plan_file, options) => run_sweep(plan_file.path(), options.save?.path())
-    :report(file) => report_sweep(file.path())
+    :report(file, options) =>
+      report_sweep(file.path(), options.interval.map(time => Interval(time.ns)))
     :combine(files) => combine_sweeps(files)
   }
 }

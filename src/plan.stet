@@ -6,7 +6,7 @@ import ./units { Count, Interval, Slack, max_nanos, max_pid, no_slack }
 
 type PlannedSlack = NanoDuration where 0 <= it.ns <= max_nanos, "must be from 0 to 31 years"
 
-type PlannedInterval = NanoDuration
+pub type PlannedInterval = NanoDuration
   where 1000 <= it.ns <= max_nanos, "must be from 1us to 31 years",
     it.ns % 1000 == 0, "must be a whole number of microseconds"
 
