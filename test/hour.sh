@@ -51,6 +51,11 @@ expect_code 1 report late.json
 expect_line "1 1/1 3600000 0 499 989 999 0"
 expect_line "500 $copies/$copies $((3600001 * copies)) 0 500 990 1500 $copies"
 
+cp out whole
+expect_code 1 report late.json --interval 1ms
+expect_line "Interval: 1000000 ns, $((copies + 1)) of $((copies + 1)) probes"
+tail -n +2 out | cmp -s - whole || die "the only interval has another report"
+
 expect_code 0 combine late.json on_time.json
 expect_line "1 1000000 7200000 499 999 7192800 0 0/2 on time"
 expect_line "500 1000000 $((7200002 * copies)) 500 1500 $((3600002 * copies)) $copies 1/2 sometimes"
