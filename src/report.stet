@@ -247,3 +247,15 @@ pub fn render(results: [ProbeResult], interval: Interval? = none) -> Text {
   chosen = with_interval(results, only)
   "Interval: {only} ns, {chosen.size} of {results.size} probes\n" + render_probes(chosen, baseline)
 }
+
+// Looking at one interval never blames slack in a sweep that passes, and never hides a late wakeup
+// or a lost probe of that interval.
+pub proof fn intervals_agree_with_the_sweep(results: [ProbeResult], interval: Interval) {
+  claim if verdict(results) is :on_time { verdict(results, interval) is :on_time }
+  claim if verdict(results, interval) is :on_time {
+    lateness.baseline_delay(results) is some(delay) and every each in results {
+      each.probe.interval != interval
+        or (each.outcome is :measured(_) and rows_due(each, delay).is_empty())
+    }
+  }
+}
