@@ -52,6 +52,30 @@ Probes are in the report's order. Each has `sleeps`, with every sleep's start an
 
 `report FILE` prints that sweep's report again, byte for byte, and exits with its verdict's code.
 
+## Showing one interval
+"Overshoot by slack" pools every interval, so the shortest one supplies most of the baseline's wakeups. `report FILE --interval TIME` shows only the probes with one interval. TIME is written as in a plan, so `20ms` and `20000us` mean the same.
+
+    tmp/main run tmp/plan.json --save tmp/saved.json > /dev/null
+    tmp/main report tmp/saved.json --interval 20ms
+
+The report begins like this:
+
+    Interval: 20000000 ns, 8 of 16 probes
+    Probes: 8 measured, 0 failed, 0 killed
+    Baseline delay: 2100501 ns, the largest overshoot with no slack (1 ns)
+    Late wakeups: 0
+
+    Overshoot by slack
+    slack_ns  probes  wakeups  min_ns  median_ns    p99_ns    max_ns  late
+           1     2/2      140    7993      38275    104640    443019     0
+       50000     2/2      100   31548      82467    212175    301840     0
+     1000000     2/2      100   62585    1035024   1123711   2258704     0
+    10000000     2/2      100  261836    8421020  10070414  10083231     0
+
+The counts and the tables cover just those probes, which keep their numbers. **The baseline delay is still the whole sweep's,** so a wakeup is late here exactly when the whole report lists it. It may come from a probe that isn't shown, as it does above.
+
+The exit code is 3 if a probe that's shown failed or was killed, or if there's no baseline delay, else 1 if a late wakeup is shown, else 0. It's 2, with no report, if no plan could have TIME as an interval, or if no probe in the file has it. In that last case, the message lists the intervals that the file does have.
+
 ## Combining sweeps
 One sweep can't tell a fault from chance, so save several and judge them together. Their plans may differ.
 
@@ -128,9 +152,15 @@ This has costs:
 
 **Saved sweeps**
 - With `--save`, the file is tried before any probe is launched, and the save is made after the sweep, even if the report is lost. The report is printed even if the save fails.
-- What's saved reads back as exactly the results that the run's report was made from. `report` makes its report and its verdict from what it reads, with the same code as the run. So they're the same, if the file is unchanged.
+- What's saved reads back as exactly the results that the run's report was made from. `report` makes its report and its verdict from what it reads, with the same code as the run. So without `--interval` they're the same, if the file is unchanged.
 - The file is only ever saved by the library's call for a new file. That this call is all or nothing, and replaces no file, is only tested.
 - `report` and `combine` launch nothing. If they refuse a file, they exit with 2 and print nothing on standard output, and if their output is lost, they exit with 4. Which files they refuse is only tested, except that `combine` never takes two with the same values.
+
+**One interval**
+- With `--interval`, the first line gives that interval, how many probes have it and how many the sweep has. Without it, the report begins with the counts of probes.
+- The table of probes and the counts of probes cover exactly those with that interval, in their order and with the numbers that they have in the whole report. The table of late wakeups and its count cover exactly those probes' rows of the whole report.
+- The exit code is as described above, by the whole sweep's baseline delay. So no interval of a sweep that passes is called late or incomplete, and none passes if one of its own probes was late or wasn't measured.
+- A sweep that was read is refused exactly if no probe has the interval. Reading TIME, and the message with its list of intervals, are only tested.
 
 **Combined sweeps**
 - Every pair in any of the sweeps has a row. Its `late` counts exactly the pair's wakeups that their own sweeps' reports list, and its `late_sweeps` counts the sweeps that list one, out of those that judge it.
@@ -148,10 +178,10 @@ This has costs:
 - Reading the plan, its limits, and which probes it calls for.
 - Reading a slack back from /proc, and recognizing a real-time process or another pid namespace's /proc. Such a /proc is only simulated, and so is a kernel that shows a slack for a real-time process.
 - That each probe is started with its planned interval, that "go" reaches the right process, that the probes start, sleep and report in step, passing the wake times to the runner, the timeouts, the runner's raised priority, and telling a failed probe from a killed one.
-- The table of overshoot by slack, the line that shows the baseline delay, the reasons for failures, the log, and the exit code for a wrong command line.
+- The table of overshoot by slack and the line that shows the baseline delay, for a whole sweep or one interval. Also the reasons for failures, the log, and the exit code for a wrong command line.
 - The names and the form of a saved file, refusing one that's cut short or wrong, and finding out whether a file can be created. Saves are tried with kills, power cuts, a full disk and two runs that want the same name.
 - In `combine`, that each file's own sweep is shown under its name, the line of counts, the table of sweeps, the order of the pairs and that none is repeated, and the columns `wakeups`, `median_ns`, `max_ns` and `full`.
-- All that depends on Linux, by the scripts in test/. They watch the real system calls, run 1,000 probes, and look up slacks from 1 ns to 31 years while the probes sleep. They check that the probes and the runner are idle during the sleeps. They kill probes, change one's slack, freeze one until its wakeup is late, freeze a baseline probe in its extra sleeps, freeze and interrupt the runner, and lose its report. They check that no file is written during the sleeps, kill the runner as it saves, and read and combine sweeps of 3.6 million wakeups a probe. They also run it under a real-time policy, and without CAP_SYS_NICE, enough descriptors or the probe program. Most skip themselves if they aren't allowed to set a slack.
+- All that depends on Linux, by the scripts in test/. They watch the real system calls, run 1,000 probes, and look up slacks from 1 ns to 31 years while the probes sleep. They check that the probes and the runner are idle during the sleeps. They kill probes, change one's slack, freeze one until its wakeup is late, freeze a baseline probe in its extra sleeps, freeze and interrupt the runner, and lose its report. They check that no file is written during the sleeps, kill the runner as it saves, read and combine sweeps of 3.6 million wakeups a probe, and show one of 100,000 intervals. They also run it under a real-time policy, and without CAP_SYS_NICE, enough descriptors or the probe program. Most skip themselves if they aren't allowed to set a slack.
 - That baseline probes which fill every CPU get no probe killed, by slow/crowded.sh, and that files of over 1 GiB are read, by slow/huge.sh. Those have to be run by hand.
 
 ## What's checked at run time
