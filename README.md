@@ -118,7 +118,7 @@ The exit code is 3 if any pair is `unknown`, else 1 if any is `late`, else 0. **
 
 `report` and `combine` launch nothing and need no privileges. They exit with 2 and print no report if a file can't be read or isn't a whole sweep, or if two files have all the same values. They exit with 4 if their output is lost.
 
-A wakeup takes 30 to 40 bytes in the file, so about 125 MB for a probe that sleeps for an hour at 1 ms. It takes about 65 bytes of memory while its sweep is saved and 55 while it's read, and `combine` keeps 16 of those. Five such sweeps of four probes each were combined here in 9 s and 1.7 GB.
+A wakeup takes 30 to 40 bytes in the file, so about 125 MB for a probe that sleeps for an hour at 1 ms. It takes about 65 bytes of memory while its sweep is saved and 55 while it's read, and `combine` keeps 16 of those. `--interval` can raise the 55 to 65, since it copies the probes that it shows. Five such sweeps of four probes each were combined here in 9 s and 1.7 GB.
 
 ## The baseline's extra wakeups
 After its planned wakeups, a baseline probe goes on sleeping at its own interval until every probe with slack has finished its sleeps, failed or been killed. Then it finishes the sleep that it's in. So a stall late in the sweep counts toward the baseline delay too. Extra wakeups count like any others, and never get a probe killed. Once it's due to stop, it has its timeout again to do so.
