@@ -133,12 +133,12 @@ This has costs:
 **Slack**
 - A slack only counts as granted once it has been written, and then read back with the same value. The runner only tells a probe to go after that, and only counts such a probe as measured.
 - A probe is only asked for its report once its slack has been read back again, with the same value.
-- The program never writes any slack for a pid but the one that the report shows beside that pid. So it doesn't take back a slack that it has granted.
+- The only slack that's ever written for a process is the one that the report shows beside its pid. So the runner never takes back a slack that it has granted.
 - A probe starts no timed sleep until it has read the line "go". Each sleep is one request for exactly its interval, between two readings of the clock.
 
 **How long probes sleep**
 - A measured probe with slack has exactly its planned wakeups, and a measured baseline probe has at least that many.
-- A probe that's started as a baseline probe takes an extra sleep only after finding the runner's lock held, and stops only after finding it gone. The runner only gives up that lock once each probe with slack that it released has said that it's done, has ended or has been killed. Starting the baseline probes that way, and that they see the runner's lock, is only tested.
+- The runner holds a lock to keep the baseline probes sleeping. They take an extra sleep only after finding it held, and stop only after finding it gone. The step that gives up the lock only runs once every probe with slack that was told to go is done, has ended or has been killed. That nothing drops the lock sooner, and that each baseline probe is told to watch it, is only tested.
 - The step that kills overdue probes only kills one whose own deadline has passed. Setting the deadlines, and waking for the earliest, is only tested.
 
 **Late wakeups**
@@ -153,28 +153,29 @@ This has costs:
 **Saved sweeps**
 - With `--save`, the file is tried before any probe is launched, and the save is made after the sweep, even if the report is lost. The report is printed even if the save fails.
 - What's saved reads back as exactly the results that the run's report was made from. `report` makes its report and its verdict from what it reads, with the same code as the run. So without `--interval` they're the same, if the file is unchanged.
-- The file is only ever saved by the library's call for a new file. That this call is all or nothing, and replaces no file, is only tested.
+- A sweep is only ever saved by the library's call for a new file. That this call is all or nothing, and replaces no file, is only tested. So is that trying the file before the sweep creates and replaces nothing.
 - `report` and `combine` launch nothing. If they refuse a file, they exit with 2 and print nothing on standard output, and if their output is lost, they exit with 4. Which files they refuse is only tested, except that `combine` never takes two with the same values.
 
 **One interval**
 - With `--interval`, the first line gives that interval, how many probes have it and how many the sweep has. Without it, the report begins with the counts of probes.
 - The table of probes and the counts of probes cover exactly those with that interval, in their order and with the numbers that they have in the whole report. The table of late wakeups and its count cover exactly those probes' rows of the whole report.
 - The exit code is as described above, by the whole sweep's baseline delay. So no interval of a sweep that passes is called late or incomplete, and none passes if one of its own probes was late or wasn't measured.
-- A sweep that was read is refused exactly if no probe has the interval. Reading TIME, and the message with its list of intervals, are only tested.
+- A sweep that can be read is refused exactly if none of its probes has the interval. Reading TIME, and the message with its list of intervals, are only tested.
 
 **Combined sweeps**
 - Every pair in any of the sweeps has a row. Its `late` counts exactly the pair's wakeups that their own sweeps' reports list, and its `late_sweeps` counts the sweeps that list one, out of those that judge it.
-- Each verdict and the exit code follow from those counts, as described above. So a pair is only `late` if at least two sweeps list one of its wakeups and none clears it, and only `on time` if no sweep lists one.
+- Each verdict and the exit code follow from those counts, as described above. So a pair is only `late` if at least two sweeps judge it and each lists a late wakeup of it, and only `on time` if no sweep lists one.
 
 **Where the proofs stop**
-- They begin at `main`. Stet's runtime can end the program before that, and uses exit code 1 if it has too few descriptors to load the C function.
+- They begin at `main`. Stet's runtime can end the program before that, and exits with 2 or 102 if it has too few descriptors to start.
 - They take Linux's answers as given: the pids, the clock, and what /proc holds. If another program changes a probe's slack and puts it back before the sleeps are over, the runner doesn't notice.
 - The write to /proc is a short C function, src/proc_file.c. It's proved to be given the right pid and slack. It runs inside the runner, so the proofs assume that it behaves.
-- They follow each table's rows into the library function that lines up the columns, and its text into the output. That it prints every row is only tested, with up to 12,000 rows.
+- They cover what's in the rows of the tables of late wakeups, probes and pairs. A library function lines those up in columns. That it prints every row is only tested, with up to 12,000 rows, and so are the columns' headings.
 - On a disk that has neither hard links nor a rename that refuses to replace, the library looks and then renames. There a save could replace a file that was made just then.
 - They don't say that a sweep ends, or that a healthy probe gets measured.
 
 ## What's only tested
+- That the files which are read and saved are the ones that the command line names.
 - Reading the plan, its limits, and which probes it calls for.
 - Reading a slack back from /proc, and recognizing a real-time process or another pid namespace's /proc. Such a /proc is only simulated, and so is a kernel that shows a slack for a real-time process.
 - That each probe is started with its planned interval, that "go" reaches the right process, that the probes start, sleep and report in step, passing the wake times to the runner, the timeouts, the runner's raised priority, and telling a failed probe from a killed one.
