@@ -778,6 +778,96 @@ test "two sweeps with the same values are refused, naming both" with scenarios {
   })
 }
 
+// A saved probe with an interval of 1 ms and two sleeps, which overshot by these amounts.
+fn probe_text(pid: Int, slack: Int, began: Int, first: Int, second: Int) -> Text {
+  woke = began + 1_000_000 + first
+  sleeps = "[[{began}, {woke}], [{woke + 500}, {woke + 500 + 1_000_000 + second}]]"
+  "\{\"pid\": {pid}, \"slack_ns\": {slack}, \"interval_ns\": 1000000, \"sleeps\": {sleeps}}"
+}
+
+fn sweep_text(probes: [Str]) -> Text { "\{\"probes\": [{probes.join(", ")}]}\n" }
+
+const baseline_71 = probe_text(71, 1, 5_000_000_000, 20_000, 30_000)
+const late_72 = probe_text(72, 50_000, 5_000_000_000, 60_000, 95_000)
+
+const on_time_sweep = sweep_text([
+  probe_text(81, 1, 9_000_000_000, 25_000, 21_000),
+  probe_text(82, 50_000, 9_000_000_000, 70_000, 64_000),
+])
+
+test "a sweep and a trimmed copy of it are refused, naming both" with scenarios {
+  removed = probe_text(73, 1_000_000, 5_000_000_000, 900_000, 1_010_000)
+  whole = sweep_text([baseline_71, late_72, removed])
+  trimmed = sweep_text([baseline_71, late_72])
+  with_files([("whole.json", whole), ("trimmed.json", trimmed)], () => {
+    order = each("whole.json trimmed.json", "trimmed.json whole.json")
+    expect_refused("combine {order}", ["whole.json", "trimmed.json"])
+  })
+}
+
+test "one shared probe is refused, wherever it is in each file" with scenarios {
+  mon = sweep_text([baseline_71, late_72])
+  wed = sweep_text([late_72, probe_text(91, 1, 13_000_000_000, 22_000, 28_000)])
+  with_files([("mon.json", mon), ("tue.json", on_time_sweep), ("wed.json", wed)], () => {
+    stderr = "slack-sweep: mon.json and wed.json share a measured probe\n"
+    expect run_command("combine mon.json tue.json wed.json")
+      == CommandResult { exit_code: 2, stderr }
+  })
+}
+
+test "sweeps may share their pids, and probes that failed or were killed" with scenarios {
+  lost = `
+    {"pid": null, "slack_ns": 50000, "interval_ns": 1000000, "failed": "it couldn't be started"},
+    {"pid": 74, "slack_ns": 50000, "interval_ns": 1000000, "killed": "at its timeout of 1s"}
+    `
+  a = sweep_text([baseline_71, late_72, lost])
+  b = sweep_text([
+    probe_text(71, 1, 9_000_000_000, 20_000, 30_000),
+    probe_text(72, 50_000, 9_000_000_000, 60_000, 95_000),
+    lost,
+  ])
+  stdout = """
+    Pairs: 1 late, 0 sometimes, 1 on time, 0 unknown
+
+    Sweeps
+    sweep  probes  baseline_ns  late  file
+        1     2/4        30000     1  a.json
+        2     2/4        30000     1  b.json
+
+    Overshoot by pair
+    slack_ns  interval_ns  wakeups  median_ns  max_ns  full  late  late_sweeps  verdict
+           1      1000000        4      20000   30000     4     0          0/2  on time
+       50000      1000000        4      60000   95000     4     2          2/2  late
+
+    """
+
+  with_files([("a.json", a), ("b.json", b)], () => {
+    expect run_command("combine a.json b.json") == CommandResult { exit_code: 1, stdout }
+  })
+}
+
+test "a probe may be repeated within one file" with scenarios {
+  a = sweep_text([baseline_71, late_72, late_72])
+  stdout = """
+    Pairs: 0 late, 1 sometimes, 1 on time, 0 unknown
+
+    Sweeps
+    sweep  probes  baseline_ns  late  file
+        1     3/3        30000     2  a.json
+        2     2/2        25000     0  b.json
+
+    Overshoot by pair
+    slack_ns  interval_ns  wakeups  median_ns  max_ns  full  late  late_sweeps  verdict
+           1      1000000        4      21000   30000     4     0          0/2  on time
+       50000      1000000        6      64000   95000     6     2          1/2  sometimes
+
+    """
+
+  with_files([("a.json", a), ("b.json", on_time_sweep)], () => {
+    expect run_command("combine a.json b.json") == CommandResult { exit_code: 0, stdout }
+  })
+}
+
 test "one bad file among good ones is refused, and so is one sweep alone" with scenarios {
   with_files([("a.json", small_sweep), ("b.json", other_sweep), ("bad.json", "\{}")], () => {
     expect_refused("combine a.json b.json bad.json", ["bad.json"])
