@@ -180,8 +180,29 @@ fn report_sweep(file: Path, interval: Interval?) -> u8 {
   print_report(report.render(results, interval), exit_code(report.verdict(results, interval)))
 }
 
+spec fn share_no_measured_probe(earlier: [ProbeResult], later: [ProbeResult]) -> Bool {
+  every one in earlier {
+    every other in later {
+      one.outcome is not :measured(_)
+        or one.outcome != other.outcome
+        or one.pid != other.pid
+        or one.probe.slack != other.probe.slack
+        or one.probe.interval != other.probe.interval
+    }
+  }
+}
+
 // A sweep can't confirm itself, so one that's given twice is refused.
 fn read_sweeps(files: [cli.File]) -> List<Sweep> {
+  // No measured probe is counted from two files.
+  claim if succeeds {
+    every later in 0..result.size {
+      every earlier in 0..later {
+        share_no_measured_probe(result[earlier].results, result[later].results)
+      }
+    }
+  }
+
   claim if succeeds {
     result.size == files.size and every later in 0..result.size {
       every earlier in 0..later { result[earlier].results != result[later].results }

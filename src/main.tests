@@ -785,7 +785,7 @@ fn probe_text(pid: Int, slack: Int, began: Int, first: Int, second: Int) -> Text
   "\{\"pid\": {pid}, \"slack_ns\": {slack}, \"interval_ns\": 1000000, \"sleeps\": {sleeps}}"
 }
 
-fn sweep_text(probes: [Str]) -> Text { "\{\"probes\": [{probes.join(", ")}]}\n" }
+fn sweep_text(probes: [Text]) -> Text { "\{\"probes\": [{probes.join(", ")}]}\n" }
 
 const baseline_71 = probe_text(71, 1, 5_000_000_000, 20_000, 30_000)
 const late_72 = probe_text(72, 50_000, 5_000_000_000, 60_000, 95_000)
@@ -865,6 +865,62 @@ test "a probe may be repeated within one file" with scenarios {
 
   with_files([("a.json", a), ("b.json", on_time_sweep)], () => {
     expect run_command("combine a.json b.json") == CommandResult { exit_code: 0, stdout }
+  })
+}
+
+// There are few such probes, so files often share one, or have two that differ in just one way.
+type Variation =
+  | plain
+  | no_pid
+  | pid
+  | slack
+  | interval
+  | began
+  | woke
+  | more_sleeps
+  | failed
+  | killed
+
+type Variations = List<Variation> where 1 <= it.size <= 3
+type DrawnFiles = List<Variations> where 2 <= it.size <= 4
+
+fn Variation.probe_text(self) -> Text {
+  plain = `{"pid": 7, "slack_ns": 1, "interval_ns": 1000, "sleeps": [[0, 1001], [2000, 3002]]}`
+  sleeps = `"sleeps": [[0, 1001], [2000, 3002]]`
+  match self {
+    :plain => plain
+    :no_pid => plain.replace("7", "null")
+    :pid => plain.replace("7", "8")
+    :slack => plain.replace("1,", "2,")
+    :interval => plain.replace("1000", "2000")
+    :began => plain.replace("2000", "2001")
+    :woke => plain.replace("1001", "1002")
+    :more_sleeps => plain.replace("]]", "], [4000, 5000]]")
+    :failed => plain.replace(sleeps, `"failed": "why"`)
+    :killed => plain.replace(sleeps, `"killed": "why"`)
+  }
+}
+
+test "files are refused just if they're alike or share a measured probe" (files: DrawnFiles)
+    with scenarios {
+  with_files([], () => {
+    var clashes = List<Text>()
+    for later, probes in files {
+      scenarios.write_file("f{later}", sweep_text(probes.map(probe => probe.probe_text())))
+      if not clashes.is_empty() { continue }
+      for earlier, others in files[..later] {
+        is_shared = probes.any(probe => probe is not :failed | :killed and others.has(probe))
+        if is_shared or others == probes { clashes.push("f{earlier} and f{later}") }
+      }
+    }
+
+    ran = run_command("combine " + List.filled_by(files.size, at => "f{at}").join(" "))
+    if clashes.is_empty() {
+      expect ran.exit_code is 0 | 1 | 3 and ran.stderr == ""
+    } else {
+      expect ran.exit_code == 2 and ran.stdout == ""
+      expect clashes.any(names => ran.stderr.contains(names))
+    }
   })
 }
 
