@@ -24,7 +24,7 @@ The owner has settled these:
 10. Without `--interval`, `report` gives byte for byte the report that the saved run printed, with the same verdict.
 11. In `combine`, a wakeup is late exactly when its own sweep's report lists it. No sweep's baseline delay affects another's.
 12. No part of a sweep ever passes for a whole one. A saved file appears whole or not at all, and never replaces a file.
-13. A sweep can't confirm itself: `combine` refuses two with all the same values.
+13. A sweep can't confirm itself: no measured probe is ever counted from two files. `combine` refuses two that share one, or that have all the same values.
 14. A probe has the same number however its sweep is shown.
 15. A report of one interval always says so in its first line.
 
@@ -51,5 +51,5 @@ The owner has settled these:
 - `--save` finds out whether its file can be created by making a hidden one beside it, and removing that before any probe is launched. Any name that's taken counts as existing, even a link that leads nowhere. If the name is taken during the sweep, the save fails.
 - A sweep is saved before its report is printed. Exit code 4 outranks the verdict's.
 - In a saved file, a slack is from 1 to 10^18 ns, an interval is a whole number of microseconds from 1,000 to 10^18 ns, and a time is from 0 to 2^62 ns. Every probe needs its `pid`, and nothing else may be null. An unknown or repeated name is refused. A number from 2^53 up may be in quotes, which is how JavaScript keeps it exact.
-- Two sweeps have the same values if they have the same probes in the same order, pids included. `combine` reads its files in order, and stops at the first that it refuses.
+- Two sweeps have the same values if they have the same probes in the same order, pids included. A null pid is the same as another. `combine` reads its files in order, and stops at the first that it refuses.
 - `report --interval` checks its TIME before it reads the file, and then checks the whole file, including the probes that it won't show. If the option is given twice, the last one counts.

@@ -116,7 +116,9 @@ A sweep *judges* a pair of a slack and an interval if it has a baseline delay an
 
 The exit code is 3 if any pair is `unknown`, else 1 if any is `late`, else 0. **Chance can still give `late`,** though less often with more sweeps.
 
-`report` and `combine` launch nothing and need no privileges. They exit with 2 and print no report if a file can't be read or isn't a whole sweep, or if two files have all the same values. They exit with 4 if their output is lost.
+`report` and `combine` launch nothing and need no privileges. They exit with 2 and print no report if a file can't be read or isn't a whole sweep. They exit with 4 if their output is lost.
+
+So that a sweep can't confirm itself, `combine` also exits with 2, naming both, if two files have all the same values or share a measured probe. That's one with the same pid, slack, interval and sleeps, wherever it is in each. A failed or killed probe doesn't count, nor does one that's repeated within a file. **A copy with every measured probe edited isn't noticed.**
 
 A wakeup takes 30 to 40 bytes in the file, so about 125 MB for a probe that sleeps for an hour at 1 ms. It takes about 65 bytes of memory while its sweep is saved and 55 while it's read, and `combine` keeps 16 of those. `--interval` can raise the 55 to 65, since it copies the probes that it shows. Five such sweeps of four probes each were combined here in 9 s and 1.7 GB.
 
@@ -154,7 +156,7 @@ This has costs:
 - With `--save`, the file is tried before any probe is launched, and the save is made after the sweep, even if the report is lost. The report is printed even if the save fails.
 - What's saved reads back as exactly the results that the run's report was made from. `report` makes its report and its verdict from what it reads, with the same code as the run. So without `--interval` they're the same, if the file is unchanged.
 - A sweep is only ever saved by the library's call for a new file. That this call is all or nothing, and replaces no file, is only tested. So is that trying the file before the sweep creates and replaces nothing.
-- `report` and `combine` launch nothing. If they refuse a file, they exit with 2 and print nothing on standard output, and if their output is lost, they exit with 4. Which files they refuse is only tested, except that `combine` never takes two with the same values.
+- `report` and `combine` launch nothing. If they refuse a file, they exit with 2 and print nothing on standard output, and if their output is lost, they exit with 4. Which files they refuse is only tested, except that `combine` never takes two that have the same values or share a measured probe.
 
 **One interval**
 - With `--interval`, the first line gives that interval, how many probes have it and how many the sweep has. Without it, the report begins with the counts of probes.

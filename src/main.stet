@@ -10,6 +10,7 @@ import ./proc_file { ProcFile }
 import ./report { Verdict }
 import ./results { ProbeResult }
 import ./saved
+import ./seen_probes { SeenProbes, share_no_measured_probe }
 import ./slack { SlackEntry }
 import ./sweep
 import ./sweep_lock
@@ -180,19 +181,7 @@ fn report_sweep(file: Path, interval: Interval?) -> u8 {
   print_report(report.render(results, interval), exit_code(report.verdict(results, interval)))
 }
 
-spec fn share_no_measured_probe(earlier: [ProbeResult], later: [ProbeResult]) -> Bool {
-  every one in earlier {
-    every other in later {
-      one.outcome is not :measured(_)
-        or one.outcome != other.outcome
-        or one.pid != other.pid
-        or one.probe.slack != other.probe.slack
-        or one.probe.interval != other.probe.interval
-    }
-  }
-}
-
-// A sweep can't confirm itself, so one that's given twice is refused.
+// A sweep can't confirm itself, so one that's given twice is refused, even in part.
 fn read_sweeps(files: [cli.File]) -> List<Sweep> {
   // No measured probe is counted from two files.
   claim if succeeds {
@@ -209,13 +198,20 @@ fn read_sweeps(files: [cli.File]) -> List<Sweep> {
     }
   }
 
-  var sweeps = List<Sweep>()
+  var sweeps = List<Sweep>(), seen = SeenProbes.new()
   for file in files {
+    invariant every sweep in sweeps { seen.covers(sweep.results) }
+
     results = read_sweep(file.path())
     if sweeps.find_where(earlier => earlier.results == results) is some(at) {
       fail error.other("{files[at]} and {file} hold the same sweep")
     }
 
+    if seen.find_sharer(sweeps, results) is some(at) {
+      fail error.other("{files[at]} and {file} share a measured probe")
+    }
+
+    seen.add(results)
     sweeps.push(Sweep(file.text(), results))
   }
 

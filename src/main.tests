@@ -759,7 +759,8 @@ test "a pair that fewer than two sweeps judge is unknown" with scenarios {
   })
 }
 
-const other_sweep = small_sweep.replace("5001095000", "5001095001")
+const other_sweep =
+  small_sweep.replace("5001020000", "5001020001").replace("5001095000", "5001095001")
 
 test "two sweeps with the same values are refused, naming both" with scenarios {
   copied = `
@@ -773,7 +774,7 @@ test "two sweeps with the same values are refused, naming both" with scenarios {
     expect_refused("combine copy.json b.json a.json", ["a.json", "copy.json"])
     expect_refused("combine a.json b.json b.json", ["b.json"])
 
-    // These differ by one nanosecond.
+    // Each of their probes differs by one nanosecond.
     expect run_command("combine a.json b.json").exit_code == 1
   })
 }

@@ -32,9 +32,10 @@ awk 'BEGIN {
   }
 }' > sleeps
 
-# Prints a sweep whose probes with slack each have one more wakeup, at this time after 0.
+# Prints a sweep whose probes with slack each have one more wakeup, at this time after 0. Then comes
+# its baseline probe's pid.
 sweep() {
-  printf '{"probes": [{"pid": 1, "slack_ns": 1, "interval_ns": 1000000, "sleeps": ['
+  printf '{"probes": [{"pid": %s, "slack_ns": 1, "interval_ns": 1000000, "sleeps": [' "$2"
   cat sleeps
   for _ in $(seq "$copies"); do
     printf ']},\n{"pid": 2, "slack_ns": 500, "interval_ns": 1000000, "sleeps": [[0, %s], ' "$1"
@@ -43,8 +44,8 @@ sweep() {
   printf ']}]}\n'
 }
 
-sweep 1001500 > late.json
-sweep 1001499 > on_time.json
+sweep 1001500 1 > late.json
+sweep 1001499 3 > on_time.json
 rm sleeps
 
 expect_code 1 report late.json
@@ -61,6 +62,10 @@ expect_line "1 1000000 7200000 499 999 7192800 0 0/2 on time"
 expect_line "500 1000000 $((7200002 * copies)) 500 1500 $((3600002 * copies)) $copies 1/2 sometimes"
 
 expect_code 2 combine late.json late.json
+sed -i '1s/"pid": 3/"pid": 1/' on_time.json
+expect_code 2 combine late.json on_time.json
+grep -q 'late.json and on_time.json share' err || die "a shared baseline probe went unexplained"
+
 truncate -s -3 late.json
 expect_code 2 report late.json
 [ ! -s out ] && grep -Eq 'late.json: .*(ends too soon|cut short)' err || die "a cut went unexplained"
