@@ -1,6 +1,7 @@
 // These tests run the real main on a simulated machine.
 import clock { FineClock, Timer }
 import sim
+import system { Disk }
 import tasks
 import unix { Process }
 import server/scenarios { CommandResult, HostProcess, read_file, run_command, start_command }
@@ -81,11 +82,20 @@ fn probe_main(_program: Str) -> u8 {
 
 const plan_text = `{"slacks": ["2us", "1ms"], "intervals": ["1ms", "5ms"], "wakeups": 2}`
 
-// Runs the scene on a machine that has the runner, this probe program and this plan.json.
-fn with_programs(source: Str, probe: concurrent fn(Str) -> u8, scene: fn()) {
+// Runs the scene on a machine that has this runner, this probe program and this plan.json.
+fn with_runner(
+  runner: concurrent fn() -> u8,
+  source: Str,
+  probe: concurrent fn(Str) -> u8,
+  scene: fn(),
+) {
   env: [Str] = ["STET_EXE_DIR=/opt/sweep"]
   files: List<(Str, [u8])> = [("plan.json", source), ("/proc/version", "Linux")]
-  scenarios.run(main, false, settings: env, files: files, other_programs: probe, scene)
+  scenarios.run(runner, false, settings: env, files: files, other_programs: probe, scene)
+}
+
+fn with_programs(source: Str, probe: concurrent fn(Str) -> u8, scene: fn()) {
+  with_runner(main, source, probe, scene)
 }
 
 fn with_plan(source: Str, scene: fn()) { with_programs(source, probe_main, scene) }
@@ -604,6 +614,31 @@ test "a save that fails says why, and the report is still printed" with scenario
     scenarios.main_host().edit_disk(disk => disk.free_bytes = 100)
     expect runner.wait_for_exit(1m) == 4 and outcomes(runner) == ["measured", "measured"]
     expect runner.stderr().contains(`the sweep couldn't be saved: "sweep.json"`)
+    expect io.list_names(".").all(name => not name.contains("sweep"))
+  })
+}
+
+// The runner runs out of memory as it writes a file.
+data NoMemory {}
+
+NoMemory is Disk {
+  forward open, open_like, open_to_change, open_above, save_target, draft, draft_in_turn, draft_like
+  forward create_to_replace, publish, copy_range, read_at, read_at_yielding, sync, sync_yielding
+  forward resize, reserve, truncate_and_reopen, size, stat_file, lock, is_locked, sync_parent
+  forward unlink, keep_open, free_space, close, real_path
+  fn write_at(self, _f: system.OpenFile, _at: Int, _data: [u8]) -> Disk.write_at { out_of_memory() }
+}
+
+fn main_without_memory() -> u8 {
+  with Disk = NoMemory {} { main() }
+}
+
+test "a save that runs out of memory says so, and the report is still printed" with scenarios {
+  sim.allow_panics(1)
+  with_runner(main_without_memory, plan_text, probe_main, () => {
+    ran = run_command(saving)
+    expect ran.exit_code == 4 and ran.stdout.starts_with("Probes: 6 measured")
+    expect ran.stderr.contains("the sweep couldn't be saved") and ran.stderr.contains("memory")
     expect io.list_names(".").all(name => not name.contains("sweep"))
   })
 }

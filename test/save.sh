@@ -43,6 +43,15 @@ capture prlimit --fsize=4096 "$PROGRAM" run plan.json --save saves/a.json
 expect_rows 1 ' measured$'
 expect_nothing_saved "after a failed save"
 
+# The report outgrows a pipe, and its reader takes none of it until the sweep has been saved.
+echo '{"slacks": [], "intervals": ["1ms"], "probes": 2000, "wakeups": 1}' > plan.json
+prlimit --nofile=64 "$PROGRAM" run plan.json --save unread.json 2> err | {
+  for _ in $(seq 400); do [ -e unread.json ] || sleep 0.05; done
+  "$PROGRAM" report unread.json > reread || true
+  cat > out
+}
+[ "$(wc -c < out)" -gt 65536 ] && cmp -s reread out || die "the save waited for the report's reader"
+
 # No system call touches the folder between the first sleep and the last.
 strace -o /dev/null true 2> /dev/null || skip "its last part needs strace"
 echo '{"slacks": ["123us"], "intervals": ["7ms"], "wakeups": 10}' > plan.json
