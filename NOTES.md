@@ -1,7 +1,7 @@
 # Notes
 
 ## Open questions about the spec
-None.
+- **Should a save work under a tight `ulimit -d` or `-v`?** There it now fails with 4 unless the limit is about three times what the run needs. Writing the file in pieces would take next to no memory. But that a saved sweep reads back would then only be tested, since the proof needs the JSON library to write the whole text. I kept the proof.
 
 The owner has settled these:
 - **No slack is 1 ns.** Linux takes a written 0 to mean "go back to the default", which is usually 50 µs.
@@ -27,6 +27,7 @@ The owner has settled these:
 13. A sweep can't confirm itself: no measured probe is ever counted from two files. `combine` refuses two that share one, or that have all the same values.
 14. A probe has the same number however its sweep is shown.
 15. A report of one interval always says so in its first line.
+16. With 10 MB more than a run needs without `--save`, that option never costs the report. Neither lost output nor a slow reader costs the save.
 
 ## Other rules
 - Each sleep's deadline is the monotonic clock just before it, plus the interval. So one late wakeup doesn't make the next one late.
@@ -47,9 +48,9 @@ The owner has settled these:
 - A planned slack of 0 or 1 ns is the baseline, and a value that's listed twice counts once.
 - A plan is refused if it has an unknown name, a slack or an interval of over 10^18 ns (31 years), a timeout under 1 ms, or more probes than Linux has pids.
 - Medians and percentiles go by nearest rank. A late wakeup's `excess_ns` is its overshoot minus its slack and the baseline delay.
-- If the runner is interrupted, its probes are killed and there's no report. Nor is there a saved file, unless it was already whole. An interrupt during the save can leave a hidden temporary file beside it.
+- If the runner is interrupted, its probes are killed and there's no report. Nor is there a saved file, unless it was already whole. A save that is interrupted, or runs out of memory as it writes, can leave a hidden temporary file beside it.
 - `--save` finds out whether its file can be created by making a hidden one beside it, and removing that before any probe is launched. Any name that's taken counts as existing, even a link that leads nowhere. If the name is taken during the sweep, the save fails.
-- A sweep is saved before its report is printed. Exit code 4 outranks the verdict's.
+- A sweep is saved after its report is made, and before that's printed. So a run that hasn't the memory for its report saves nothing. Exit code 4 outranks the verdict's.
 - In a saved file, a slack is from 1 to 10^18 ns, an interval is a whole number of microseconds from 1,000 to 10^18 ns, and a time is from 0 to 2^62 ns. Every probe needs its `pid`, and nothing else may be null. An unknown or repeated name is refused. A number from 2^53 up may be in quotes, which is how JavaScript keeps it exact.
 - Two sweeps have the same values if they have the same probes in the same order, pids included. A null pid is the same as another. `combine` reads its files in order, and stops at the first that it refuses.
 - `report --interval` checks its TIME before it reads the file, and then checks the whole file, including the probes that it won't show. If the option is given twice, the last one counts.

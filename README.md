@@ -42,7 +42,7 @@ The report begins like this. A table of the late wakeups follows if there are an
 | 4 | The report couldn't be written, or the sweep couldn't be saved |
 
 ## Saving a sweep
-`run PLAN --save FILE` also saves the sweep as JSON, whatever its verdict. The file is written once the probes have ended. It appears whole or not at all, and never replaces a file. If the save fails, the report is still printed. Apart from spacing, it looks like this:
+`run PLAN --save FILE` also saves the sweep as JSON, whatever its verdict. The file is written once the probes have ended. It appears whole or not at all, and never replaces a file. If the save fails, even for lack of memory, the report is still printed. Apart from spacing, it looks like this:
 
     {"probes": [
      {"pid": 71, "slack_ns": 1, "interval_ns": 1000, "sleeps": [[5000, 6300]]},
@@ -122,6 +122,8 @@ So that a sweep can't confirm itself, `combine` also exits with 2, naming both, 
 
 A wakeup takes 30 to 40 bytes in the file, so about 125 MB for a probe that sleeps for an hour at 1 ms. It takes about 65 bytes of memory while its sweep is saved and 55 while it's read, and `combine` keeps 16 of those. `--interval` can raise the 55 to 65, since it copies the probes that it shows. Five such sweeps of four probes each were combined here in 9 s and 1.7 GB.
 
+**Under `ulimit -d` or `-v`, a save needs a far higher limit than its run,** since Stet's runtime stops it once about a third of the limit is in use. A sweep of 3 million wakeups ran here under 220 MB, and was saved under 700 MB. In between, it printed its report and exited with 4.
+
 ## The baseline's extra wakeups
 After its planned wakeups, a baseline probe goes on sleeping at its own interval until every probe with slack has finished its sleeps, failed or been killed. Then it finishes the sleep that it's in. So a stall late in the sweep counts toward the baseline delay too. Extra wakeups count like any others, and never get a probe killed. Once it's due to stop, it has its timeout again to do so.
 
@@ -153,7 +155,7 @@ This has costs:
 - A good `run` command line runs the sweep, and then exit codes 0, 1 and 3 mean that the whole report was written, and that any save succeeded. It's 3 exactly if a probe wasn't measured or there's no baseline delay, and otherwise 1 exactly if a wakeup was late. A sweep whose report can't be written or whose save fails exits with 4. A plan or a file for `--save` that's refused exits with 2 and launches nothing.
 
 **Saved sweeps**
-- With `--save`, the file is tried before any probe is launched, and the save is made after the sweep, even if the report is lost. The report is printed even if the save fails.
+- With `--save`, the file is tried before any probe is launched, and the save is made after the sweep, even if the report is lost. The report is printed even if the save fails. That a save which runs out of memory only fails, and doesn't end the runner, is only tested.
 - What's saved reads back as exactly the results that the run's report was made from. `report` makes its report and its verdict from what it reads, with the same code as the run. So without `--interval` they're the same, if the file is unchanged.
 - A sweep is only ever saved by the library's call for a new file. That this call is all or nothing, and replaces no file, is only tested. So is that trying the file before the sweep creates and replaces nothing.
 - `report` and `combine` launch nothing. If they refuse a file, they exit with 2 and print nothing on standard output, and if their output is lost, they exit with 4. Which files they refuse is only tested, except that `combine` never takes two that have the same values or share a measured probe.
@@ -185,7 +187,7 @@ This has costs:
 - The names and the form of a saved file, refusing one that's cut short or wrong, and finding out whether a file can be created. Saves are tried with kills, power cuts, a full disk and two runs that want the same name.
 - In `combine`, that each file's own sweep is shown under its name, the line of counts, the table of sweeps, the order of the pairs and that none is repeated, and the columns `wakeups`, `median_ns`, `max_ns` and `full`.
 - All that depends on Linux, by the scripts in test/. They watch the real system calls, run 1,000 probes, and look up slacks from 1 ns to 31 years while the probes sleep. They check that the probes and the runner are idle during the sleeps. They kill probes, change one's slack, freeze one until its wakeup is late, freeze a baseline probe in its extra sleeps, freeze and interrupt the runner, and lose its report. They check that no file is written during the sleeps, kill the runner as it saves, read and combine sweeps of 3.6 million wakeups a probe, and show one of 100,000 intervals. They also run it under a real-time policy, and without CAP_SYS_NICE, enough descriptors or the probe program. Most skip themselves if they aren't allowed to set a slack.
-- That baseline probes which fill every CPU get no probe killed, by slow/crowded.sh, and that files of over 1 GiB are read, by slow/huge.sh. Those have to be run by hand.
+- That baseline probes which fill every CPU get no probe killed, by slow/crowded.sh, that files of over 1 GiB are read, by slow/huge.sh, and that `--save` costs no report under a real limit on memory, by slow/low_memory.sh. Those have to be run by hand.
 
 ## What's checked at run time
-The arithmetic and indexes that the compiler couldn't prove safe, and that every probe has ended before its outcome is worked out. If such a check fails, the runner exits with 101 and there's no report.
+The arithmetic and indexes that the compiler couldn't prove safe, and that every probe has ended before its outcome is worked out. If such a check fails, the runner exits with 101 and there's no report. One that fails during a save only fails the save.

@@ -3,6 +3,7 @@ import error
 import exec
 import io
 import system
+import tasks
 import ./combine { Sweep }
 import ./combined_report
 import ./plan { PlannedInterval }
@@ -55,7 +56,8 @@ claim never uses files except [
   ProcFile,
 ]
 
-claim never uses io.save_new except [save_sweep]
+claim never uses io.save_new except [write_sweep]
+claim never uses write_sweep except [save_sweep]
 
 table exit_code(verdict: Verdict) -> u8 {
   :on_time    => 0
@@ -77,13 +79,23 @@ fn print_report(text: Str, code: u8) -> u8 {
   code
 }
 
+// This can take more memory than the report does. It has a task and a heap of its own, so that
+// running out ends only the save.
+fn write_sweep(file: Path, results: [ProbeResult]) {
+  proved require saved.is_numbered(results)
+  claim before io.save_new(path, text, _) { path == file and saved.is_file_of(text, results) }
+  claim fails tasks.StopReport or succeeds == (io.save_new returned _)
+
+  tasks.isolated(() => io.save_new(file, saved.encode(results)))
+}
+
 // Returns whether it was saved.
 fn save_sweep(file: Path, results: [ProbeResult]) -> Bool {
   proved require saved.is_numbered(results)
-  claim before io.save_new(path, text, _) { path == file and saved.is_file_of(text, results) }
-  claim result == (io.save_new returned _)
+  claim before write_sweep(path, written) { path == file and written == results }
+  claim result == (write_sweep returned _)
 
-  io.save_new(file, saved.encode(results)) catch e {
+  write_sweep(file, results) catch e {
     Log.line("slack-sweep: the sweep couldn't be saved: {e}")
     return false
   }
@@ -105,6 +117,9 @@ fn run_sweep(plan_file: Path, save_file: Path?) -> u8 {
   claim before save_sweep(file, results) { file == save_file and sweep.run returned results }
   claim result == 2 or save_file is none or save_sweep returned _
 
+  // A save never takes memory that making the report needs, and never waits for its reader.
+  claim before save_sweep(_, _) { report.render returned _ and io.write_stdout never called }
+
   // Unless the report is lost, it's all that is printed, and the exit code is its verdict's.
   claim (result == 4) == (io.write_stdout failed _ or save_sweep returned false)
   claim before report.render(results, only) { sweep.run returned results and only is none }
@@ -124,9 +139,11 @@ fn run_sweep(plan_file: Path, save_file: Path?) -> u8 {
 
   results = sweep.run(probes)
 
-  // The save comes first, since printing waits for as long as the report's reader does.
+  // The report is made before the save, which may not give back all the memory that it took. It's
+  // printed after it, since printing waits for as long as the report's reader does.
+  (text, code) = (report.render(results), exit_code(report.verdict(results)))
   is_lost = save_file is some(file) and not save_sweep(file, results)
-  print_report(report.render(results), if is_lost { 4 } else { exit_code(report.verdict(results)) })
+  print_report(text, if is_lost { 4 } else { code })
 }
 
 fn read_sweep(file: Path) -> List<ProbeResult> {

@@ -639,7 +639,7 @@ test "a save that runs out of memory says so, and the report is still printed" w
     ran = run_command(saving)
     expect ran.exit_code == 4 and ran.stdout.starts_with("Probes: 6 measured")
     expect ran.stderr.contains("the sweep couldn't be saved") and ran.stderr.contains("memory")
-    expect io.list_names(".").all(name => not name.contains("sweep"))
+    expect read_file("sweep.json") is none
   })
 }
 
