@@ -135,6 +135,33 @@ test "each slow probe is killed at its own timeout, in any order" (timeouts: Few
   })
 }
 
+// Probes with slack, whose sleeps take these times. They all have this timeout.
+fn prepare_lasting(lengths: [Duration], timeout: Duration) -> List<Probe> {
+  var probes = List<Probe>()
+  for at, length in lengths {
+    steps: List<ScriptStep> = [
+      :stdout("ready\n"),
+      :read_until("go\n"),
+      :sleep(length),
+      :stdout("done\n"),
+      :read_to_end,
+      :stdout("100 1500\n"),
+    ]
+    interval = (at + 1) * 1000
+    Exec.register("/opt/sweep/probe", Script { steps }, ["{interval}"])
+    probes.push(Probe { number: at + 1, slack: 50_000, interval, wakeups: 1, timeout })
+  }
+
+  probes
+}
+
+test "probes are killed at their timeout, though others finish every 20 ms" {
+  sim.set_max_delay(0ms)
+  results = run(prepare_lasting(List.filled_by(200, at => 20ms * (at + 1)), 500ms))
+  expect results[..20].all(result => result.outcome is :measured(_))
+  expect results[39..].all(result => result.outcome == killed_at(500ms))
+}
+
 test "a probe whose slack wasn't set is stopped at once" {
   expect tenths_taken(each(Behavior.denied, Behavior.ignored, Behavior.unreadable)) == 0
 }
