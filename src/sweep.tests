@@ -162,6 +162,28 @@ test "probes are killed at their timeout, though others finish every 20 ms" {
   expect results[39..].all(result => result.outcome == killed_at(500ms))
 }
 
+type Gap = Int where 10 <= it <= 60
+type TimeoutMillis = Int where 1 <= it <= 600
+type FewTimeoutMillis = List<TimeoutMillis> where 1 <= it.size <= 4
+
+// For a second, the probes finish one after another. They take turns to have each timeout.
+test "a probe is measured if it's in time, and killed within 250 ms if not" (
+  gap: Gap,
+  timeouts: FewTimeoutMillis,
+) {
+  set_time_limit(120s)
+  sim.set_max_delay(0ms)
+  lengths = List.filled_by(1000 / gap, at => 1ms * gap * (at + 1))
+  var probes = prepare_lasting(lengths, 1s)
+  for at in 0..probes.size { probes[at].timeout = 1ms * timeouts[at % timeouts.size] }
+
+  for at, result in run(probes) {
+    timeout = probes[at].timeout
+    if lengths[at] <= timeout { expect result.outcome is :measured(_) }
+    if lengths[at] >= timeout + 250ms { expect result.outcome == killed_at(timeout) }
+  }
+}
+
 test "a probe whose slack wasn't set is stopped at once" {
   expect tenths_taken(each(Behavior.denied, Behavior.ignored, Behavior.unreadable)) == 0
 }
