@@ -60,9 +60,9 @@ expect_same_report saves/a.json
 steps=$(awk '/nanosleep\(.*tv_nsec=7000000}/ { print "sleep" } /\/saves[\/>]/ { print "file" }' trace)
 [ "$(echo "$steps" | uniq | paste -s -d ' ')" = "file sleep file" ] || die "the save overlapped the sleeps"
 
-# The runner is killed as it writes, and as it syncs what it wrote.
+# The runner is killed as it writes, and as another of its threads syncs what it wrote.
 for call in pwrite64 fsync; do
-  capture strace -o /dev/null -e "inject=$call:signal=KILL" \
+  capture strace -f -o /dev/null -e "inject=$call:signal=KILL" \
     "$PROGRAM" run plan.json --save saves/b.json
   [ "$code" = 137 ] && [ ! -e saves/b.json ] || die "exit code $code after a kill in $call"
 done
