@@ -20,7 +20,7 @@ The owner has settled these:
 6. Every probe that was launched appears once in the report, as measured, failed or killed at its timeout. A report of one interval has each probe with that interval once, and no other.
 7. A sleeping probe does nothing else, and the runner doesn't poll for it, since that would be measured as delay. Outside any timed span, a baseline probe may say that its planned sleeps are over, and check whether to stop before an extra sleep. The runner writes no file while probes sleep.
 8. No measured baseline probe stops sleeping while a probe with slack is still sleeping.
-9. Every sweep ends, and no probe is killed for another's slowness.
+9. Every sweep ends, and no probe is killed for another's slowness. A probe that finishes its sleeps in time is never killed because the runner is slow or stalled.
 10. Without `--interval`, `report` gives byte for byte the report that the saved run printed, with the same verdict.
 11. In `combine`, a wakeup is late exactly when its own sweep's report lists it. No sweep's baseline delay affects another's.
 12. No part of a sweep ever passes for a whole one. A saved file appears whole or not at all, and never replaces a file.
@@ -37,7 +37,8 @@ The owner has settled these:
 - Baseline probes sleep on while the runner holds an advisory lock on one byte of /proc/version. They fail if that file can't be opened or locked, and are killed if another program keeps that byte locked.
 - While the probes sleep, the runner has a nice value of -20, so that baseline probes which fill the CPUs can't keep it from stopping them. The probes keep the value that it was started with.
 - A probe is killed if it isn't ready 10 s after the last one was launched, or takes 10 s more than its timeout to send its report. A baseline probe has that long for each piece of its report, which extra wakeups can make any length. Time spent waiting for other probes doesn't count.
-- A probe's timeout starts within 40 ms after all have been told to go. It's only killed once the runner has then heard nothing from any probe for 40 ms. So a slow or stalled runner costs no probe its measurement, and one that overruns but finishes before it's killed is measured.
+- A probe's timeout starts within 40 ms after all have been told to go. A sleeping probe is killed 40 ms after the runner finds it overdue, unless its pipe holds something that the runner hasn't read. One that's starting or reporting is only killed once the runner has heard nothing from any probe for 40 ms. One that overruns but finishes before it's killed is measured.
+- The runner sets its own slack to 50 µs before it launches any probe, so they inherit that until they're given their own.
 - A probe is measured in full or not at all. The wakeups of one that failed or was killed aren't used.
 - A slack that reads back as any other value counts as not set. A real-time process's slack always counts as reading back 0, whatever its entry shows. So every probe fails if the runner has a real-time scheduling policy, which they inherit unless it's set to reset on fork.
 - If /proc belongs to another pid namespace than the runner's, no slack is written, and every probe fails.

@@ -41,6 +41,8 @@ The report begins like this. A table of the late wakeups follows if there are an
 | 3 | Some probe failed or was killed |
 | 4 | The report couldn't be written, or the sweep couldn't be saved |
 
+On an idle machine, a probe that's still in its planned sleeps is killed within 250 ms after its timeout, whatever the other probes do and whatever slack the runner inherits.
+
 ## Saving a sweep
 `run PLAN --save FILE` also saves the sweep as JSON, whatever its verdict. The file is written once the probes have ended. It appears whole or not at all, and never replaces a file. If the save fails, even for lack of memory, the report is still printed. Apart from spacing, it looks like this:
 
@@ -137,13 +139,13 @@ This has costs:
 **Slack**
 - A slack only counts as granted once it has been written, and then read back with the same value. The runner only tells a probe to go after that, and only counts such a probe as measured.
 - A probe is only asked for its report once its slack has been read back again, with the same value.
-- The only slack that's ever written for a process is the one that the report shows beside its pid. So the runner never takes back a slack that it has granted.
+- The only slack that's ever written to a process's entry is the one that the report shows beside its pid. So the runner never takes back a slack that it has granted.
 - A probe starts no timed sleep until it has read the line "go". Each sleep is one request for exactly its interval, between two readings of the clock.
 
 **How long probes sleep**
 - A measured probe with slack has exactly its planned wakeups, and a measured baseline probe has at least that many.
 - The runner holds a lock to keep the baseline probes sleeping. They take an extra sleep only after finding it held, and stop only after finding it gone. The step that gives up the lock only runs once every probe with slack that was told to go is done, has ended or has been killed. That nothing drops the lock sooner, and that each baseline probe is told to watch it, is only tested.
-- The step that kills overdue probes only kills one whose own deadline has passed. Setting the deadlines, and waking for the earliest, is only tested.
+- The step that kills overdue probes only kills one whose own deadline has passed, and only after finding nothing unread in its pipe. Setting the deadlines, waking for the earliest, and how soon the kill comes are only tested.
 
 **Late wakeups**
 - Overshoot is the reported wake time minus the deadline, which is when the sleep began plus its interval.
@@ -173,7 +175,7 @@ This has costs:
 **Where the proofs stop**
 - They begin at `main`. Stet's runtime can end the program before that, and exits with 2 or 102 if it has too few descriptors to start.
 - They take Linux's answers as given: the pids, the clock, and what /proc holds. If another program changes a probe's slack and puts it back before the sleeps are over, the runner doesn't notice.
-- The write to /proc is a short C function, src/proc_file.c. It's proved to be given the right pid and slack. It runs inside the runner, so the proofs assume that it behaves.
+- The write to /proc is a short C function, src/proc_file.c. It's proved to be given the right pid and slack. Another there sets the runner's own slack. They run inside the runner, so the proofs assume that they behave.
 - They cover what's in the rows of the tables of late wakeups, probes and pairs. A library function lines those up in columns. That it prints every row is only tested, with up to 12,000 rows, and so are the columns' headings.
 - On a disk that has neither hard links nor a rename that refuses to replace, the library looks and then renames. There a save could replace a file that was made just then.
 - They don't say that a sweep ends, or that a healthy probe gets measured.
@@ -186,7 +188,7 @@ This has costs:
 - The table of overshoot by slack and the line that shows the baseline delay, for a whole sweep or one interval. Also the reasons for failures, the log, and the exit code for a wrong command line.
 - The names and the form of a saved file, refusing one that's cut short or wrong, and finding out whether a file can be created. Saves are tried with kills, power cuts, a full disk and two runs that want the same name.
 - In `combine`, that each file's own sweep is shown under its name, the line of counts, the table of sweeps, the order of the pairs and that none is repeated, and the columns `wakeups`, `median_ns`, `max_ns` and `full`.
-- All that depends on Linux, by the scripts in test/. They watch the real system calls, run 1,000 probes, and look up slacks from 1 ns to 31 years while the probes sleep. They check that the probes and the runner are idle during the sleeps. They kill probes, change one's slack, freeze one until its wakeup is late, freeze a baseline probe in its extra sleeps, freeze and interrupt the runner, and lose its report. They check that no file is written during the sleeps, kill the runner as it saves, read and combine sweeps of 3.6 million wakeups a probe, and show one of 100,000 intervals. They also run it under a real-time policy, and without CAP_SYS_NICE, enough descriptors or the probe program. Most skip themselves if they aren't allowed to set a slack.
+- All that depends on Linux, by the scripts in test/. They watch the real system calls, run 1,000 probes, and look up slacks from 1 ns to 31 years while the probes sleep. They check that the probes and the runner are idle during the sleeps. They kill probes, change one's slack, freeze one until its wakeup is late, freeze a baseline probe in its extra sleeps, freeze and interrupt the runner, and lose its report. They check that no file is written during the sleeps, kill the runner as it saves, read and combine sweeps of 3.6 million wakeups a probe, and show one of 100,000 intervals. They also run it under a real-time policy, with an inherited slack of up to an hour, and without CAP_SYS_NICE, enough descriptors or the probe program. Most skip themselves if they aren't allowed to set a slack.
 - That baseline probes which fill every CPU get no probe killed, by slow/crowded.sh, that files of over 1 GiB are read, by slow/huge.sh, and that `--save` costs no report under a real limit on memory, by slow/low_memory.sh. Those have to be run by hand.
 
 ## What's checked at run time

@@ -7,7 +7,7 @@ import tasks
 import ./combine { Sweep }
 import ./combined_report
 import ./plan { PlannedInterval }
-import ./proc_file { ProcFile }
+import ./proc_file { OwnThread, ProcFile }
 import ./report { Verdict }
 import ./results { ProbeResult }
 import ./saved
@@ -54,6 +54,7 @@ claim never uses files except [
   sweep_lock.hold,
   exec.start,
   ProcFile,
+  OwnThread,
 ]
 
 claim never uses io.save_new except [write_sweep]

@@ -6,6 +6,7 @@
 #include <inttypes.h>
 #include <stdio.h>
 #include <string.h>
+#include <sys/prctl.h>
 #include <unistd.h>
 
 static StetOutcome proc_file_write_timer_slack(int64_t pid, int64_t nanos, StetOutcome ok(void)) {
@@ -23,4 +24,8 @@ static StetOutcome proc_file_write_timer_slack(int64_t pid, int64_t nanos, StetO
   if (written == size) return ok();
   if (written >= 0) return stet_fail("only part of the number was taken");
   return stet_fail("%s%s", strerror(cause), cause == EPERM ? " (it takes CAP_SYS_NICE)" : "");
+}
+
+static void proc_file_set_timer_slack(int64_t nanos) {
+  prctl(PR_SET_TIMERSLACK, (unsigned long)nanos, 0UL, 0UL, 0UL);
 }

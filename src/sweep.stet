@@ -3,11 +3,13 @@
 import children { Children }
 import exec
 import logging
+import net { Net }
 import settings
 import tasks
 import unix { Process, ProcessControl }
 import ./plan { Probe }
 import ./probe as protocol
+import ./proc_file { OwnThread }
 import ./results { Outcome, ProbeResult, as_shown }
 import ./slack { SlackEntry }
 import ./sweep_lock { SweepLock }
@@ -15,10 +17,13 @@ import ./sweep_lock { SweepLock }
 // How long a probe has to say that it's ready, once the last one has been launched.
 const handshake_timeout = 10s
 
-// A probe that seems overdue may have finished while the runner was busy or stalled. So none is
-// killed until the runner has caught up, and heard nothing for this long. Children's own time
-// limits would kill it first.
+// A probe that seems overdue may have finished while the runner was busy or stalled, or be waiting
+// for it to read a report. So the runner listens for this long before it kills one. Children's own
+// time limits would kill it first.
 const lull = 40ms
+
+// Linux's default. The runner's own waits could otherwise end late by whatever slack it inherited.
+const own_slack = 50_000
 
 type Priority = Int where -20 <= it <= 19
 
@@ -33,6 +38,7 @@ type Stage =
 type Launched {
   probe: Probe,
   pid: Int?,
+  pipe: net.ConnId?,  // that its output comes through
   stage: Stage = :starting,
   deadline: MonotonicTime? = none,  // for its stage, once its timeout has started
   is_killed: Bool = false,          // at that deadline
@@ -65,6 +71,21 @@ fn Launched.timeout(self) -> Duration {
   }
 }
 
+fn Launched.is_overdue(self, now: MonotonicTime) -> Bool {
+  @is_timed() and @deadline is some(due) and due <= now
+}
+
+fn Launched.has_overslept(self, now: MonotonicTime) -> Bool {
+  @stage is :sleeping | :stopping and @is_overdue(now)
+}
+
+// Whether it has said something that the runner hasn't read yet.
+fn Launched.is_unheard(self) -> Bool {
+  claim result or @pipe is none or last Net.peek returned :quiet | :broken
+
+  @pipe is some(pipe) and Net.peek(pipe) is :has_input
+}
+
 fn Launched.sleeps_with_slack(self) -> Bool {
   not @probe.is_baseline() and @stage is :sleeping and @is_timed()
 }
@@ -89,9 +110,10 @@ fn launch(edit running: Children<Int>, key: Int, probe: Probe) -> Launched {
 
   started = exec.start(command, options)
   pid = if started is :started(child) { Exec.pid(child) } else { none }
+  pipe = if started is :started(child) { Exec.stream(child, :output) } else { none }
   if not running.add(key, started) { panic("each probe has its own key") }
 
-  Launched { probe, pid }
+  Launched { probe, pid, pipe }
 }
 
 spec fn only_news_differs(earlier: [Launched], later: [Launched]) -> Bool {
@@ -166,11 +188,27 @@ fn kill_overdue(edit running: Children<Int>, edit launched: [Launched], now: Mon
     0 <= key < (old launched).size and (old launched)[key].deadline is some(due) and due <= now
   }
 
+  // Nor is one killed because the runner has yet to read that it's done.
+  claim before Children<Int>.stop(_, key) {
+    last Launched.is_unheard(each) returned false and each.probe == (old launched)[key].probe
+  }
+
   for key in 0..launched.size {
-    if launched[key].is_timed() and launched[key].deadline is some(due) and due <= now {
+    if launched[key].is_overdue(now) and not launched[key].is_unheard() {
       launched[key].is_killed = true
       running.stop(key)
     }
+  }
+}
+
+// A sleeping probe needs nothing from the runner, so the others' news doesn't put off its kill.
+fn end_oversleeping(edit running: Children<Int>, edit launched: [Launched], now: MonotonicTime) {
+  claim only_news_differs(old launched, launched)
+
+  while launched.any(each => each.has_overslept(now)) {
+    patience = now + lull - Clock.monotonic()
+    if patience <= 0s { return kill_overdue(edit running, edit launched, now) }
+    collect(edit running, edit launched, patience)
   }
 }
 
@@ -187,6 +225,8 @@ fn watch(edit running: Children<Int>, edit launched: [Launched]) {
   now = Clock.monotonic()
   if now < next {
     collect(edit running, edit launched, next - now)
+  } else if launched.any(each => each.has_overslept(now)) {
+    end_oversleeping(edit running, edit launched, now)
   } else if not catch_up(edit running, edit launched) {
     kill_overdue(edit running, edit launched, now)
   }
@@ -433,10 +473,14 @@ pub fn run(probes: [Probe]) -> List<ProbeResult> {
     any each in result { each.pid == pid and each.probe.slack == nanos }
   }
 
+  // Every wait for a probe comes after the runner has dropped the slack that it inherited.
+  claim before launch_all(_, _) { OwnThread.set_timer_slack(own_slack) called }
+
   claim never uses Children.send except [Launched.release]
   claim never uses Children.close except [Launched.ask_for_report]
   claim never uses Children.set_time_limit
 
+  OwnThread.set_timer_slack(own_slack)
   lock = hold_lock()
   var running = Children<Int>.new(max_queued_bytes: protocol.go_line.size)
   var launched = launch_all(edit running, probes)
