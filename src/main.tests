@@ -392,6 +392,30 @@ test "without its lock, the baseline fails and the rest are measured" with scena
   })
 }
 
+// Another program's lock on all of /proc/version, which lasts until the result is dropped.
+fn lock_version(mode: system.Lock) -> io.File {
+  file = io.open_to_write("/proc/version")
+  _ = Disk.lock(file.handle, 0, 1 << 61, mode)
+  file
+}
+
+const locked_out = "another program has locked /proc/version"
+
+test "a probe that another program's lock costs its measurement says so" with scenarios {
+  (mode, outcome) = each((system.Lock.shared, "killed"), (:exclusive, "failed"))
+  sim.set_max_delay(0ms)
+  with_programs(
+    `{"slacks": ["50us"], "intervals": ["20ms"], "wakeups": 5}`,
+    timed_probe_main,
+    () => {
+      _lock = lock_version(mode)
+      runner = start_command("run plan.json")
+      expect runner.wait_for_exit(1m) == 3
+      expect outcomes(runner) == ["{outcome}: {locked_out}", "measured"]
+    },
+  )
+}
+
 test "extra sleeps never get a baseline probe killed" with scenarios {
   source = `{"slacks": ["1h"], "intervals": ["1ms"], "wakeups": 10, "timeout": "1s"}`
   with_timed_sweep(source, runner => {

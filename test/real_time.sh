@@ -9,8 +9,9 @@ for policy in --fifo --rr; do
   capture chrt "$policy" 1 "$PROGRAM" run plan.json
   [ "$code" = 3 ] || die "exit code $code with $policy"
   expect_each_probe_once 6
-  expect_rows 6 'failed: its slack read back as 0 ns$'
-  [ "$(grep -c "^warn: a probe won't be measured" err)" = 6 ] || die "each should be logged"
+  expect_rows 6 'failed: it has a real-time scheduling policy'
+  [ "$(grep -c "^warn: a probe won't be measured.*real-time scheduling policy" err)" = 6 ] ||
+    die "each should be logged"
   grep -q '^Baseline delay: unknown' out || die "there should be no baseline"
 done
 
