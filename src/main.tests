@@ -416,6 +416,56 @@ test "a probe that another program's lock costs its measurement says so" with sc
   )
 }
 
+// These count from 50 ms before the runner starts, in steps of 100 ms.
+type Steps = Int where 0 <= it <= 25
+data DrawnLock { is_shared: Bool, from: Steps, length: Steps }
+
+test "whenever a lock comes and goes, a baseline probe lasts the sweep or blames it" (
+  lock: DrawnLock,
+) with scenarios {
+  set_time_limit(120s)
+  sim.set_max_delay(0ms)
+  source = `{"slacks": ["500ms"], "intervals": ["30ms", "410ms"], "wakeups": 1, "timeout": "1s"}`
+  with_programs(source, timed_probe_main, () => {
+    (runner, _) = tasks.all(
+      () => {
+        _ = tasks.sleep(50ms)
+        start_command("run plan.json")
+      },
+      () => {
+        _ = tasks.sleep(100ms * lock.from)
+        _held = lock_version(if lock.is_shared { :shared } else { :exclusive })
+        _ = tasks.sleep(100ms * lock.length)
+      },
+    )
+
+    expect runner.wait_for_exit(1m) is not none
+    for row, outcome in outcomes(runner) {
+      is_baseline = row % 2 == 0
+      expect outcome == "measured" or (is_baseline and outcome.ends_with(locked_out))
+      if is_baseline and outcome == "measured" {
+        interval = [30ms, 410ms][row / 2]
+        expect Machine.naps.any(nap => {
+          nap.slack == 1 and nap.interval == interval and nap.ends >= 910ms
+        })
+      }
+    }
+  })
+}
+
+test "a lock isn't blamed for a probe that was frozen" with scenarios {
+  // The first is frozen in its planned sleeps, and the second's time runs out long after the lock.
+  (frozen_at, locked_for) = each((50ms, 1m), (3s, 4s))
+  Machine.freezes = [Freeze { slack: 1, at: frozen_at, length: for_good }]
+  with_timed_sweep(`{"slacks": ["20ms"], "intervals": ["1ms"], "timeout": "5s"}`, runner => {
+    lock = lock_version(:shared)
+    _ = runner.wait_for_exit(locked_for)
+    _ = take lock
+    expect runner.wait_for_exit(1m) == 3
+    expect outcomes(runner) == ["killed: at its timeout of 5s", "measured"]
+  })
+}
+
 test "extra sleeps never get a baseline probe killed" with scenarios {
   source = `{"slacks": ["1h"], "intervals": ["1ms"], "wakeups": 10, "timeout": "1s"}`
   with_timed_sweep(source, runner => {

@@ -79,6 +79,20 @@ test "a real-time process is refused, even if its entry shows the slack"
   expect grant(42, 1000) fails :differs(0)
 }
 
+test "a refusal blames the policy just if it's real-time, whatever the entry shows" (shown: Size)
+    with ProcFile = FakeProcFile { ignores_writes: true }, SlackEntry = Procfs {} {
+  policy = each(0..=7)
+  Fs.files[entry] = copy "{shown}\n".bytes
+  Fs.files[stat_entry] = stat_with(policy)
+  var reason = ""
+  grant(42, 1000) catch refusal { reason = refusal.describe() }
+  if policy is 1 | 2 | 6 {
+    expect reason.contains("real-time scheduling policy")
+  } else {
+    expect reason == if shown == 1000 { "" } else { "its slack read back as {shown} ns" }
+  }
+}
+
 test "a batch or idle process is granted its slack"
     with ProcFile = FakeProcFile {}, SlackEntry = Procfs {} {
   Fs.files[stat_entry] = stat_with(each(3, 5))
