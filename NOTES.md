@@ -34,13 +34,13 @@ The owner has settled these:
 - No probe sleeps until all have started and been given their slack, and none reports or exits by itself until all have finished sleeping.
 - Baseline probes are due to stop once the runner has heard that every probe with slack has finished its sleeps, failed or been killed. So they take more extra sleeps if the runner is stalled then.
 - A baseline probe's timeout covers its planned sleeps, and doesn't run during the extra ones. It starts again once the probe has taken its planned sleeps and is due to stop.
-- Baseline probes sleep on while the runner holds an advisory lock on one byte of /proc/version. They fail if that file can't be opened or locked, and are killed if another program keeps that byte locked.
+- Baseline probes sleep on while the runner holds an advisory lock on one byte of /proc/version. They fail if that file can't be opened or locked, and are killed if another program keeps that byte locked. Either way, the reason says that another program has locked it, if that's so. For a killed probe, the runner looks one interval before its timeout and at its timeout, so a lock that only exists in between isn't named.
 - While the probes sleep, the runner has a nice value of -20, so that baseline probes which fill the CPUs can't keep it from stopping them. The probes keep the value that it was started with.
 - A probe is killed if it isn't ready 10 s after the last one was launched, or takes 10 s more than its timeout to send its report. A baseline probe has that long for each piece of its report, which extra wakeups can make any length. Time spent waiting for other probes doesn't count.
 - A probe's timeout starts within 40 ms after all have been told to go. A sleeping probe is killed 40 ms after the runner finds it overdue, unless its pipe holds something that the runner hasn't read. One that's starting or reporting is only killed once the runner has heard nothing from any probe for 40 ms. One that overruns but finishes before it's killed is measured.
 - The runner sets its own slack to 50 µs before it launches any probe, so they inherit that until they're given their own.
 - A probe is measured in full or not at all. The wakeups of one that failed or was killed aren't used.
-- A slack that reads back as any other value counts as not set. A real-time process's slack always counts as reading back 0, whatever its entry shows. So every probe fails if the runner has a real-time scheduling policy, which they inherit unless it's set to reset on fork.
+- A slack that reads back as any other value counts as not set. So does a real-time process's, whatever its entry shows, and its reason and the log name the policy. So every probe fails if the runner has a real-time scheduling policy, which they inherit unless it's set to reset on fork.
 - If /proc belongs to another pid namespace than the runner's, no slack is written, and every probe fails.
 - Each slack is read back again once all the probes have slept. A probe whose slack has changed is reported as failed. A change that's undone before then isn't noticed.
 - A probe whose slack couldn't be set or read back is also logged on standard error.

@@ -185,7 +185,7 @@ This has costs:
 - Reading the plan, its limits, and which probes it calls for.
 - Reading a slack back from /proc, and recognizing a real-time process or another pid namespace's /proc. Such a /proc is only simulated, and so is a kernel that shows a slack for a real-time process.
 - That each probe is started with its planned interval, that "go" reaches the right process, that the probes start, sleep and report in step, passing the wake times to the runner, the timeouts, the runner's raised priority, and telling a failed probe from a killed one.
-- The table of overshoot by slack and the line that shows the baseline delay, for a whole sweep or one interval. Also the reasons for failures, the log, and the exit code for a wrong command line.
+- The table of overshoot by slack and the line that shows the baseline delay, for a whole sweep or one interval. Also the reasons for failures, including another program's lock on /proc/version, the log, and the exit code for a wrong command line.
 - The names and the form of a saved file, refusing one that's cut short or wrong, and finding out whether a file can be created. Saves are tried with kills, power cuts, a full disk and two runs that want the same name.
 - In `combine`, that each file's own sweep is shown under its name, the line of counts, the table of sweeps, the order of the pairs and that none is repeated, and the columns `wakeups`, `median_ns`, `max_ns` and `full`.
 - All that depends on Linux, by the scripts in test/. They watch the real system calls, run 1,000 probes, and look up slacks from 1 ns to 31 years while the probes sleep. They check that the probes and the runner are idle during the sleeps. They kill probes, change one's slack, freeze one until its wakeup is late, freeze a baseline probe in its extra sleeps, freeze and interrupt the runner, and lose its report. They check that no file is written during the sleeps, kill the runner as it saves, read and combine sweeps of 3.6 million wakeups a probe, and show one of 100,000 intervals. They also run it under a real-time policy, with an inherited slack of up to an hour, and without CAP_SYS_NICE, enough descriptors or the probe program. Most skip themselves if they aren't allowed to set a slack.

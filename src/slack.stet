@@ -6,7 +6,7 @@ import ./units { Slack }
 // A process's entry /proc/PID/timerslack_ns.
 pub port SlackEntry {
   write(pid: Int, nanos: Slack) within forever -> done | failed(Text)
-  read(pid: Int) within forever -> holds(Int) | failed(Text)
+  read(pid: Int) within forever -> holds(Int) | real_time | failed(Text)
 }
 
 pub data Procfs {}
@@ -34,7 +34,7 @@ pub Procfs is SlackEntry {
     // whatever was written.
     stat = io.read("/proc/{pid}/stat") catch e { return :failed("{e.reason}") }
     policy = scheduling_policy(stat) else return :failed("its scheduling policy is unknown")
-    :holds(if real_time_policies.has(policy) { 0 } else { nanos })
+    if real_time_policies.has(policy) { :real_time } else { :holds(nanos) }
   }
 }
 
@@ -54,13 +54,14 @@ fn scheduling_policy(stat: [u8]) -> Int? {
   (try from_third.words().get(41 - 3)).to_int()
 }
 
-pub type Refusal = not_written(Text) | not_read(Text) | differs(Int)
+pub type Refusal = not_written(Text) | not_read(Text) | differs(Int) | real_time
 
 pub fn Refusal.describe(self) -> Text {
   match self {
     :not_written(reason) => "its slack couldn't be written: {reason}"
     :not_read(reason) => "its slack couldn't be read back: {reason}"
     :differs(found) => "its slack read back as {found} ns"
+    :real_time => "it has a real-time scheduling policy, so Linux gives it no slack"
   }
 }
 
@@ -71,6 +72,7 @@ pub fn confirm(pid: Int, slack: Slack) {
 
   match SlackEntry.read(pid) {
     :holds(found) => if found != slack { fail Refusal.differs(found) }
+    :real_time => fail Refusal.real_time
     :failed(reason) => fail Refusal.not_read(reason)
     :timed_out | :canceled | :malformed => fail Refusal.not_read("the read didn't finish")
   }

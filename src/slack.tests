@@ -76,7 +76,7 @@ test "an entry that can't be read back is refused"
 test "a real-time process is refused, even if its entry shows the slack"
     with ProcFile = FakeProcFile {}, SlackEntry = Procfs {} {
   Fs.files[stat_entry] = stat_with(each(1, 2, 6))
-  expect grant(42, 1000) fails :differs(0)
+  expect grant(42, 1000) fails :real_time
 }
 
 test "a refusal blames the policy just if it's real-time, whatever the entry shows" (shown: Size)

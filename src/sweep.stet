@@ -42,6 +42,7 @@ type Launched {
   stage: Stage = :starting,
   deadline: MonotonicTime? = none,  // for its stage, once its timeout has started
   is_killed: Bool = false,          // at that deadline
+  is_held_up: Bool = false,         // by another program's lock, too long to stop by that deadline
   output: List<u8> = [],
   errors: List<u8> = [],
   status: exec.ExitStatus? = none,
@@ -77,6 +78,15 @@ fn Launched.is_overdue(self, now: MonotonicTime) -> Bool {
 
 fn Launched.has_overslept(self, now: MonotonicTime) -> Bool {
   @stage is :sleeping | :stopping and @is_overdue(now)
+}
+
+// If a baseline probe that's due to stop begins an extra sleep after this, it will run out of time.
+fn Launched.last_chance(self) -> MonotonicTime? {
+  if @stage is not :stopping or not @is_timed() or protocol.after_planned(@output) is none {
+    return none
+  }
+
+  (try @deadline) - @probe.interval / 1000 * 1us
 }
 
 // Whether it has said something that the runner hasn't read yet.
@@ -212,6 +222,21 @@ fn end_oversleeping(edit running: Children<Int>, edit launched: [Launched], now:
   }
 }
 
+// A baseline probe can't tell another program's lock from the runner's, and sleeps on. So the
+// runner looks for one from each probe's last chance on. Returns when the next such chance comes.
+fn look_for_other_lock(edit launched: [Launched], now: MonotonicTime) -> MonotonicTime {
+  claim only_news_differs(old launched, launched)
+
+  chances = launched.filter_map(each => each.last_chance())
+  if chances.any(chance => chance <= now) and sweep_lock.is_taken(Process.pid()) {
+    for edit each in launched {
+      if each.last_chance() is some(chance) and chance <= now { each.is_held_up = true }
+    }
+  }
+
+  chances.filter(chance => chance > now).min() else MonotonicTime.distant_future()
+}
+
 // Waits for news or for the next deadline, or kills the probes that are past theirs.
 fn watch(edit running: Children<Int>, edit launched: [Launched]) {
   claim only_news_differs(old launched, launched)
@@ -223,8 +248,9 @@ fn watch(edit running: Children<Int>, edit launched: [Launched]) {
   }
 
   now = Clock.monotonic()
+  next_look = look_for_other_lock(edit launched, now)
   if now < next {
-    collect(edit running, edit launched, next - now)
+    collect(edit running, edit launched, min(next, next_look) - now)
   } else if launched.any(each => each.has_overslept(now)) {
     end_oversleeping(edit running, edit launched, now)
   } else if not catch_up(edit running, edit launched) {
@@ -313,6 +339,7 @@ fn Launched.outcome(self) -> Outcome {
   }
 
   if @stage is :refused(reason) { return :failed(reason) }
+  if @is_killed and @is_held_up and @stage is :stopping { return :killed(sweep_lock.taken_reason) }
   if @is_killed { return :killed("at its timeout of {@timeout()}") }
 
   status = @status else panic("every probe has ended")
@@ -401,7 +428,7 @@ fn release_all(edit running: Children<Int>, edit launched: [Launched]) {
 }
 
 // If no probe with slack was released, "go" is still queued, so there will be no extra sleep.
-fn stop_baseline(edit running: Children<Int>, edit launched: [Launched], take lock: SweepLock?) {
+fn stop_baseline(edit running: Children<Int>, edit launched: [Launched], take lock: Hold) {
   proved require slack_is_over(launched)
   claim only_granted_advance(old launched, launched)
 
@@ -440,11 +467,28 @@ fn results_of(launched: [Launched]) -> List<ProbeResult> {
   })
 }
 
-// Without the lock, each baseline probe fails as it starts, and the others are still measured.
-fn hold_lock() -> SweepLock? {
-  sweep_lock.hold(Process.pid()) catch e {
+// It's taken if another program has it to itself.
+type Hold = held(SweepLock) | taken | failed
+
+// Without the lock, each baseline probe fails, and the others are still measured.
+fn hold_lock() -> Hold {
+  lock = sweep_lock.hold(Process.pid()) catch e {
+    if e.reason is :busy { return :taken }
     logging.warn("the baseline won't be measured", [("reason", "{e}")])
-    none
+    return :failed
+  }
+
+  :held(lock)
+}
+
+// They would take the other program's lock for the runner's, and stop whenever that one goes.
+fn refuse_baseline(edit running: Children<Int>, edit launched: [Launched]) {
+  claim only_granted_advance(old launched, launched)
+
+  for key in 0..launched.size {
+    if launched[key].probe.is_baseline() and launched[key].pid is some(pid) {
+      launched[key].refuse(edit running, key, pid, sweep_lock.taken_reason)
+    }
   }
 }
 
@@ -484,6 +528,7 @@ pub fn run(probes: [Probe]) -> List<ProbeResult> {
   lock = hold_lock()
   var running = Children<Int>.new(max_queued_bytes: protocol.go_line.size)
   var launched = launch_all(edit running, probes)
+  if lock is :taken { refuse_baseline(edit running, edit launched) }
 
   // This comes after the launch, so that the probes don't inherit it.
   usual_priority = raise_priority()
