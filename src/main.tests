@@ -1256,6 +1256,35 @@ test "a time that no plan could have as an interval is refused by the option's n
   })
 }
 
+const needs_unit = "needs a number and a unit, which is ns, us, ms, s, m or h"
+
+test "a time in a plan that has no unit is refused with a list of them" with scenarios {
+  (fields, place) = each(
+    (`"slacks": ["20"], "intervals": ["1ms"]`, "slacks[0]"),
+    (`"slacks": ["50us"], "intervals": ["20"]`, "intervals[0]"),
+    (`"slacks": ["50us"], "intervals": ["1ms"], "timeout": "20"`, "timeout"),
+  )
+
+  with_sweep("\{{fields}}", ran => {
+    stderr = "slack-sweep: bad plan: \"{place}\": {needs_unit}\n"
+    expect ran == CommandResult { exit_code: 2, stderr }
+  })
+}
+
+test "an interval to show that has no unit is refused with a list of them" with scenarios {
+  with_files([("sweep.json", two_intervals)], () => {
+    expect_refused("report sweep.json --interval 20", ["--interval", needs_unit])
+  })
+}
+
+test "a saved interval is refused unless it's in whole microseconds, and says so" with scenarios {
+  sweep = `{"probes": [{"pid": 71, "slack_ns": 1, "interval_ns": 1500, "sleeps": [[5000, 6800]]}]}`
+  with_files([("sweep.json", sweep)], () => {
+    complaint = `"probes[0].interval_ns": must be a whole number of microseconds`
+    expect_refused("report sweep.json", ["sweep.json", complaint])
+  })
+}
+
 test "the shortest and the longest interval can be shown" with scenarios {
   (time, nanos) = each(("1us", "1000"), ("1000000000s", "1000000000000000000"))
   with_files([("a.json", small_sweep.replace(": 1000000,", ": {nanos},"))], () => {

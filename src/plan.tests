@@ -63,7 +63,8 @@ test "the longest plan doesn't overflow its timeout" {
 test "a slack or an interval that can't be used is refused" {
   expect refusal(`{"slacks": [` + each(`"-1ns"`, `"300000h"`) + `], "intervals": ["1ms"]}`)
     == `"slacks[0]": must be from 0 to 31 years`
-  expect refusal(`{"slacks": ["50"], "intervals": ["1ms"]}`) == `"slacks[0]": isn't valid`
+  expect refusal(`{"slacks": ["50"], "intervals": ["1ms"]}`)
+    == `"slacks[0]": needs a number and a unit, which is ns, us, ms, s, m or h`
   expect refusal(`{"slacks": [], "intervals": []}`) == `"intervals": can't be empty`
   expect refusal(`{"slacks": [], "intervals": ["0"]}`)
     == `"intervals[0]": must be from 1us to 31 years`
