@@ -104,3 +104,58 @@ test "a plan may have as many probes as Linux has pids, over all its slacks and 
   expect parse(start + "1048576}").size == 4_194_304
   expect refusal(start + "1048577}") == "it calls for more processes than Linux can run"
 }
+
+// Each piece is a number and what follows it.
+table Amount | text: Str {
+  nothing    | ""
+  zero       | "0"
+  twenty     | "20"
+  fraction   | "1.5"
+  negative   | "-1"
+  enormous   | "99999999999999999999"
+}
+
+table Suffix | text: Str {
+  nothing    | ""
+  nanos      | "ns"
+  millis     | "ms"
+  hours      | "h"
+  days       | "d"
+  space      | " "
+}
+
+type Pieces = List<(Amount, Suffix)> where it.size <= 2
+
+// What's wrong with this time in that field, by README.md and NOTES.md.
+fn complaint_about(time: Str, field: Str) -> Str? {
+  nanos = NanoDuration.parse(time).ns catch e {
+    return match e {
+      :malformed => "needs a number and a unit, which is ns, us, ms, s, m or h"
+      :too_large => "is too large"
+    }
+  }
+
+  match field {
+    "slacks[0]" if nanos < 0 or nanos > max_nanos => "must be from 0 to 31 years"
+    "intervals[0]" if nanos < 1000 or nanos > max_nanos => "must be from 1us to 31 years"
+    "intervals[0]" if nanos % 1000 != 0 => "must be a whole number of microseconds"
+    "timeout" if nanos < 1_000_000 => "must be at least 1ms"
+    else => none
+  }
+}
+
+test "any time is either accepted, or refused by name with what's wrong" (pieces: Pieces) {
+  time = pieces.map(piece => "{piece.0.text}{piece.1.text}").join("")
+  (field, form) = each(
+    ("slacks[0]", `{"slacks": ["T"], "intervals": ["1ms"]}`),
+    ("intervals[0]", `{"slacks": [], "intervals": ["T"]}`),
+    ("timeout", `{"slacks": [], "intervals": ["1ms"], "timeout": "T"}`),
+  )
+
+  source = form.replace("T", time)
+  if complaint_about(time, field) is some(complaint) {
+    expect refusal(source) == "\"{field}\": {complaint}"
+  } else {
+    expect parse(source) succeeds
+  }
+}

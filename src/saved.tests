@@ -78,6 +78,14 @@ test "a value at its limit is accepted, and the next one isn't" {
   expect decode(example.replace(found, form.replace("N", "{next}"))) fails json.Error { .. }
 }
 
+test "any number is either accepted, or refused with what it must be" (number: Int) {
+  (form, usual) = each((`"slack_ns": N`, 50), (`"interval_ns": N`, 1000), ("[N, ", 5000), (", N]", 6300))
+  refusal = refusal_of(example.replace(form.replace("N", "{usual}"), form.replace("N", "{number}")))
+  expect refusal == "accepted"
+    or refusal.contains(`": must be `)
+    or refusal.ends_with(`": has a wake time before its start`)
+}
+
 test "a sweep is written in the form that it's read in" {
   expect json.equals(encode(decode(example)), example)
 }
