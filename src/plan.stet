@@ -4,13 +4,31 @@ import time { NanoDuration }
 import ./results { Label }
 import ./units { Count, Interval, Slack, max_nanos, max_pid, no_slack }
 
-type PlannedSlack = NanoDuration where 0 <= it.ns <= max_nanos, "must be from 0 to 31 years"
+// A time as it's written. Unlike a NanoDuration, it says why a text isn't one.
+pub data WrittenTime { ns: Int, is_too_large: Bool = false }
 
-pub type PlannedInterval = NanoDuration
+pub WrittenTime is Shown, FromText {
+  misfit = "needs a number and a unit, which is ns, us, ms, s, m or h"
+
+  fn text(self) -> Text { "{@ns}ns" }
+
+  fn read(text: Str) -> WrittenTime? {
+    length = NanoDuration.parse(text) catch e {
+      return if e is :too_large { WrittenTime { ns: 0, is_too_large: true } } else { none }
+    }
+
+    WrittenTime { ns: length.ns }
+  }
+}
+
+type PlannedTime = WrittenTime where not it.is_too_large, "is too large"
+type PlannedSlack = PlannedTime where 0 <= it.ns <= max_nanos, "must be from 0 to 31 years"
+
+pub type PlannedInterval = PlannedTime
   where 1000 <= it.ns <= max_nanos, "must be from 1us to 31 years",
     it.ns % 1000 == 0, "must be a whole number of microseconds"
 
-type PlannedTimeout = NanoDuration where it.ns >= 1_000_000, "must be at least 1ms"
+type PlannedTimeout = PlannedTime where it.ns >= 1_000_000, "must be at least 1ms"
 type PlannedIntervals = List<PlannedInterval> where not it.is_empty(), "can't be empty"
 
 data Plan is Json {
@@ -71,11 +89,12 @@ fn Plan.expand(self) -> List<Probe> {
   intervals = @distinct_intervals()
   if @probes > max_pid / slacks.size / intervals.size { fail TooManyProbes {} }
 
+  planned_timeout = @timeout.map(time => NanoDuration { ns: time.ns }.duration())
   var probes = List<Probe>()
   for _ in 0..@probes {
     for interval in intervals {
       for slack in slacks {
-        timeout = @timeout?.duration() else default_timeout(slack, interval, @wakeups)
+        timeout = planned_timeout else default_timeout(slack, interval, @wakeups)
         probes.push(Probe { number: probes.size + 1, slack, interval, wakeups: @wakeups, timeout })
       }
     }

@@ -79,7 +79,8 @@ test "a value at its limit is accepted, and the next one isn't" {
 }
 
 test "any number is either accepted, or refused with what it must be" (number: Int) {
-  (form, usual) = each((`"slack_ns": N`, 50), (`"interval_ns": N`, 1000), ("[N, ", 5000), (", N]", 6300))
+  (form, usual) =
+    each((`"slack_ns": N`, 50), (`"interval_ns": N`, 1000), ("[N, ", 5000), (", N]", 6300))
   refusal = refusal_of(example.replace(form.replace("N", "{usual}"), form.replace("N", "{number}")))
   expect refusal == "accepted"
     or refusal.contains(`": must be `)
