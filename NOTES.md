@@ -7,7 +7,7 @@ The owner has settled these:
 - **No slack is 1 ns.** Linux takes a written 0 to mean "go back to the default", which is usually 50 µs.
 - **With no measured baseline probe, nothing is judged,** and the exit code is 3. The report still shows the overshoots.
 - **The baseline delay is the largest overshoot with no slack,** over all intervals, with no margin. So a healthy machine may still exit with 1.
-- **Two limits stay as README.md gives them:** a slack that's changed and put back during the sleeps isn't noticed, and Stet's runtime exits with 1 if it has too few descriptors to start.
+- **These limits stay as README.md gives them:** a slack that's changed and put back during the sleeps isn't noticed, nor is a copy of a sweep with every measured probe edited. Stet's runtime can exit with 1 if it has too few descriptors to start, and exits with 102 if it runs out of memory.
 - **A baseline probe may print one line** between its planned sleeps and its extra ones.
 - **A saved file is checked one value at a time.** So sleeps that overlap, a wakeup before its deadline, any whole number as a pid, and probes that no one plan would call for are all accepted, and a probe or a sleep that someone has edited out isn't missed. The other limits on saved files, here and in README.md, stay too.
 
@@ -47,7 +47,7 @@ The owner has settled these:
 - Each probe takes four of the runner's descriptors. Those that don't fit are reported as failed, and the rest are still measured.
 - A fraction of a nanosecond in a plan is dropped.
 - A planned slack of 0 or 1 ns is the baseline, and a value that's listed twice counts once.
-- A plan is refused if it has an unknown name, a slack or an interval of over 10^18 ns (31 years), a timeout under 1 ms, or more probes than Linux has pids.
+- A plan is refused if it has an unknown name, a slack or an interval of over 10^18 ns (31 years), a timeout under 1 ms or of 2^63 ns or more, or more probes than Linux has pids.
 - Medians and percentiles go by nearest rank. A late wakeup's `excess_ns` is its overshoot minus its slack and the baseline delay.
 - If the runner is interrupted, its probes are killed and there's no report. Nor is there a saved file, unless it was already whole. A save that is interrupted, or runs out of memory as it writes, can leave a hidden temporary file beside it.
 - `--save` finds out whether its file can be created by making a hidden one beside it, and removing that before any probe is launched. Any name that's taken counts as existing, even a link that leads nowhere. If the name is taken during the sweep, the save fails.

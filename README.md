@@ -40,6 +40,9 @@ The report begins like this. A table of the late wakeups follows if there are an
 | 2 | The plan or the command line is wrong, the file for `--save` exists or can't be created, or `main.foreign` is missing |
 | 3 | Some probe failed or was killed |
 | 4 | The report couldn't be written, or the sweep couldn't be saved |
+| 102 | It ran out of memory, other than in a save, and there's no report. This goes for `report` and `combine` too |
+
+With too few descriptors to start, Stet's runtime exits with 1, 2 or 102, and there's no report. `ulimit -n 8` gave 1 here, so **don't take a 1 without a report for a late wakeup.**
 
 On an idle machine, a probe that's still in its planned sleeps is killed within 250 ms after its timeout, whatever the other probes do and whatever slack the runner inherits.
 
@@ -173,7 +176,7 @@ This has costs:
 - Each verdict and the exit code follow from those counts, as described above. So a pair is only `late` if at least two sweeps judge it and each lists a late wakeup of it, and only `on time` if no sweep lists one.
 
 **Where the proofs stop**
-- They begin at `main`. Stet's runtime can end the program before that, and exits with 2 or 102 if it has too few descriptors to start.
+- They begin at `main`. Stet's runtime can end the program before that, as when it has too few descriptors to start. It also ends one that runs out of memory.
 - They take Linux's answers as given: the pids, the clock, and what /proc holds. If another program changes a probe's slack and puts it back before the sleeps are over, the runner doesn't notice.
 - The write to /proc is a short C function, src/proc_file.c. It's proved to be given the right pid and slack. Another there sets the runner's own slack. They run inside the runner, so the proofs assume that they behave.
 - They cover what's in the rows of the tables of late wakeups, probes and pairs. A library function lines those up in columns. That it prints every row is only tested, with up to 12,000 rows, and so are the columns' headings.
