@@ -148,7 +148,7 @@ This has costs:
 **How long probes sleep**
 - A measured probe with slack has exactly its planned wakeups, and a measured baseline probe has at least that many.
 - The runner holds a lock to keep the baseline probes sleeping. They take an extra sleep only after finding it held, and stop only after finding it gone. The step that gives up the lock only runs once every probe with slack that was told to go is done, has ended or has been killed. That nothing drops the lock sooner, and that each baseline probe is told to watch it, is only tested.
-- The step that kills overdue probes only kills one whose own deadline has passed, and only after finding nothing unread in its pipe. Setting the deadlines, waking for the earliest, and how soon the kill comes are only tested.
+- The step that kills overdue probes only kills one whose own deadline has passed, and only after finding nothing unread in its pipe. Setting the deadlines, waking for the earliest, knowing which pipe is its own, and how soon the kill comes are only tested.
 
 **Late wakeups**
 - Overshoot is the reported wake time minus the deadline, which is when the sleep began plus its interval.
