@@ -31,7 +31,7 @@ The report begins like this. A table of the late wakeups follows if there are an
      1000000     4/4      200   22812     985252   1051039   1060946     0
     10000000     4/4      200  124627    7986839  10047440  10075020     0
 
-`probes` is how many were measured, out of how many were planned. Probes compete for the CPUs, so thousands of them raise the baseline delay. The run's worst delay can hit any probe, so a few late wakeups are common on a healthy machine. Look at their `excess_ns`, and combine several sweeps as below, before you blame slack.
+`probes` is how many were measured, out of how many were planned. Probes compete for the CPUs, so thousands of them raise the baseline delay. The run's worst delay can hit any probe, so a few late wakeups are common on a healthy machine. Look at their `excess_ns`, which is the overshoot minus the slack and the baseline delay, and combine several sweeps as below, before you blame slack.
 
 | Exit code | Meaning |
 |-|-|
