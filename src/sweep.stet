@@ -34,7 +34,7 @@ type Stage =
   | stopping  // This is a baseline probe, and no probe with slack is sleeping any more.
   | reporting
 
-// A probe's process. Its position in the sweep's list is its key among the children.
+// A probe's process.
 type Launched {
   probe: Probe,
   pid: Int?,
@@ -100,6 +100,12 @@ fn Launched.sleeps_with_slack(self) -> Bool {
   not @probe.is_baseline() and @stage is :sleeping and @is_timed()
 }
 
+// Its timeout for this stage starts at the next `watch`.
+fn Launched.begin(edit self, take stage: Stage) {
+  @stage = stage
+  @deadline = none
+}
+
 fn Launched.hear(edit self, take bytes: List<u8>) {
   @output.append(bytes)
 
@@ -108,7 +114,10 @@ fn Launched.hear(edit self, take bytes: List<u8>) {
   if @probe.is_baseline() { @deadline = none }
 }
 
-fn launch(edit running: Children<Int>, key: Int, probe: Probe) -> Launched {
+// All of a sweep's probes. Each one's position in `launched` is its key among the children.
+type Fleet { children: Children<Int>, launched: List<Launched> = [] }
+
+fn start_probe(probe: Probe) -> exec.StartResult {
   options = exec.Start { input: :pipe, output: :pipe, error: :pipe, input_permit: exec.any_input() }
   program = settings.program("STET_EXE_DIR/probe") else panic("the runtime sets STET_EXE_DIR")
   (interval, wakeups) = (Int(probe.interval), Int(probe.wakeups))
@@ -118,12 +127,19 @@ fn launch(edit running: Children<Int>, key: Int, probe: Probe) -> Launched {
     "{program} {interval} {wakeups}"
   }
 
-  started = exec.start(command, options)
+  exec.start(command, options)
+}
+
+fn Fleet.launch(edit self, probe: Probe) {
+  started = start_probe(probe)
   pid = if started is :started(child) { Exec.pid(child) } else { none }
   pipe = if started is :started(child) { Exec.stream(child, :output) } else { none }
-  if not running.add(key, started) { panic("each probe has its own key") }
+  if not @children.add(@launched.size, started) { panic("each probe has its own key") }
+  @launched.push(Launched { probe, pid, pipe })
 
-  Launched { probe, pid, pipe }
+  // Children takes one more descriptor for a child at its next wait. If later probes had used
+  // them up, it would poll for that child all through the sleeps.
+  if pid is not none { @listen(0s) }
 }
 
 spec fn only_news_differs(earlier: [Launched], later: [Launched]) -> Bool {
@@ -135,11 +151,11 @@ spec fn only_news_differs(earlier: [Launched], later: [Launched]) -> Bool {
 }
 
 // Waits up to this long for news from any probe, and notes it.
-fn collect(edit running: Children<Int>, edit launched: [Launched], patience: Duration) {
-  claim only_news_differs(old launched, launched)
+fn Fleet.listen(edit self, patience: Duration) {
+  claim only_news_differs(old @launched, @launched)
 
-  tasks.limit_waits(patience, () => running.wait())
-  _ = note_news(edit running, edit launched)
+  tasks.limit_waits(patience, () => @children.wait())
+  _ = @note_news()
 }
 
 // Cancels the wait after a lull. One time limit could run out in a stall, before the wait has even
@@ -154,23 +170,23 @@ fn until_lull(wait: fn()) {
 
 // Sends what's queued, and notes any news that has come or comes within a lull. Returns whether
 // there was any.
-fn catch_up(edit running: Children<Int>, edit launched: [Launched]) -> Bool {
-  claim only_news_differs(old launched, launched)
+fn Fleet.catch_up(edit self) -> Bool {
+  claim only_news_differs(old @launched, @launched)
 
-  until_lull(() => running.wait())
-  note_news(edit running, edit launched)
+  until_lull(() => @children.wait())
+  @note_news()
 }
 
-fn note_news(edit running: Children<Int>, edit launched: [Launched]) -> Bool {
-  claim only_news_differs(old launched, launched)
+fn Fleet.note_news(edit self) -> Bool {
+  claim only_news_differs(old @launched, @launched)
 
   var has_news = false
-  while running.next() is some(event) {
+  while @children.next() is some(event) {
     has_news = true
     match take event {
-      :output(key, bytes) => launched[key].hear(bytes)
-      :error(key, bytes) => launched[key].errors.append(bytes)
-      :exited(key, ended) => launched[key].status = ended.status
+      :output(key, bytes) => @launched[key].hear(bytes)
+      :error(key, bytes) => @launched[key].errors.append(bytes)
+      :exited(key, ended) => @launched[key].status = ended.status
       :writable(_) => {}
     }
   }
@@ -178,58 +194,58 @@ fn note_news(edit running: Children<Int>, edit launched: [Launched]) -> Bool {
   has_news
 }
 
-fn start_timeouts(edit running: Children<Int>, edit launched: [Launched]) {
-  claim only_news_differs(old launched, launched)
+fn Fleet.start_timeouts(edit self) {
+  claim only_news_differs(old @launched, @launched)
 
   // No probe's time runs until what was queued for them all has been sent. A wait that has no time
   // at all might not send it.
-  _ = catch_up(edit running, edit launched)
+  _ = @catch_up()
   now = Clock.monotonic()
-  for edit each in launched {
+  for edit each in @launched {
     if each.deadline is none and each.is_timed() { each.deadline = now + each.timeout() }
   }
 }
 
-fn kill_overdue(edit running: Children<Int>, edit launched: [Launched], now: MonotonicTime) {
-  claim only_news_differs(old launched, launched)
+fn Fleet.kill_overdue(edit self, now: MonotonicTime) {
+  claim only_news_differs(old @launched, @launched)
 
   // No probe is killed at another's deadline.
   claim before Children<Int>.stop(_, key) {
-    0 <= key < (old launched).size and (old launched)[key].deadline is some(due) and due <= now
+    0 <= key < (old @launched).size and (old @launched)[key].deadline is some(due) and due <= now
   }
 
   // Nor is one killed because the runner has yet to read that it's done.
   claim before Children<Int>.stop(_, key) {
-    last Launched.is_unheard(each) returned false and each.probe == (old launched)[key].probe
+    last Launched.is_unheard(each) returned false and each.probe == (old @launched)[key].probe
   }
 
-  for key in 0..launched.size {
-    if launched[key].is_overdue(now) and not launched[key].is_unheard() {
-      launched[key].is_killed = true
-      running.stop(key)
+  for key in 0..@launched.size {
+    if @launched[key].is_overdue(now) and not @launched[key].is_unheard() {
+      @launched[key].is_killed = true
+      @children.stop(key)
     }
   }
 }
 
 // A sleeping probe needs nothing from the runner, so the others' news doesn't put off its kill.
-fn end_oversleeping(edit running: Children<Int>, edit launched: [Launched], now: MonotonicTime) {
-  claim only_news_differs(old launched, launched)
+fn Fleet.end_oversleeping(edit self, now: MonotonicTime) {
+  claim only_news_differs(old @launched, @launched)
 
-  while launched.any(each => each.has_overslept(now)) {
+  while @launched.any(each => each.has_overslept(now)) {
     patience = now + lull - Clock.monotonic()
-    if patience <= 0s { return kill_overdue(edit running, edit launched, now) }
-    collect(edit running, edit launched, patience)
+    if patience <= 0s { return @kill_overdue(now) }
+    @listen(patience)
   }
 }
 
 // A baseline probe can't tell another program's lock from the runner's, and sleeps on. So the
 // runner looks for one from each probe's last chance on. Returns when the next such chance comes.
-fn look_for_other_lock(edit launched: [Launched], now: MonotonicTime) -> MonotonicTime {
-  claim only_news_differs(old launched, launched)
+fn Fleet.look_for_other_lock(edit self, now: MonotonicTime) -> MonotonicTime {
+  claim only_news_differs(old @launched, @launched)
 
-  chances = launched.filter_map(each => each.last_chance())
+  chances = @launched.filter_map(each => each.last_chance())
   if chances.any(chance => chance <= now) and sweep_lock.is_taken(Process.pid()) {
-    for edit each in launched {
+    for edit each in @launched {
       if each.last_chance() is some(chance) and chance <= now { each.is_held_up = true }
     }
   }
@@ -238,81 +254,83 @@ fn look_for_other_lock(edit launched: [Launched], now: MonotonicTime) -> Monoton
 }
 
 // Waits for news or for the next deadline, or kills the probes that are past theirs.
-fn watch(edit running: Children<Int>, edit launched: [Launched]) {
-  claim only_news_differs(old launched, launched)
+fn Fleet.watch(edit self) {
+  claim only_news_differs(old @launched, @launched)
 
   var next = MonotonicTime.distant_future()
-  for each in launched {
+  for each in @launched {
     if not each.is_timed() { continue }
-    next = min(next, each.deadline else return start_timeouts(edit running, edit launched))
+    next = min(next, each.deadline else return @start_timeouts())
   }
 
   now = Clock.monotonic()
-  next_look = look_for_other_lock(edit launched, now)
+  next_look = @look_for_other_lock(now)
   if now < next {
-    collect(edit running, edit launched, min(next, next_look) - now)
-  } else if launched.any(each => each.has_overslept(now)) {
-    end_oversleeping(edit running, edit launched, now)
-  } else if not catch_up(edit running, edit launched) {
-    kill_overdue(edit running, edit launched, now)
+    @listen(min(next, next_look) - now)
+  } else if @launched.any(each => each.has_overslept(now)) {
+    @end_oversleeping(now)
+  } else if not @catch_up() {
+    @kill_overdue(now)
   }
 }
 
 // Returns once each probe has finished its stage, ended or been killed at its timeout.
-fn finish_stage(edit running: Children<Int>, edit launched: [Launched]) {
-  claim only_news_differs(old launched, launched)
+fn Fleet.finish_stage(edit self) {
+  claim only_news_differs(old @launched, @launched)
 
-  while launched.any(each => each.is_busy()) { watch(edit running, edit launched) }
+  while @launched.any(each => each.is_busy()) { @watch() }
 }
 
-fn Launched.refuse(edit self, edit running: Children<Int>, key: Int, pid: Int, reason: Text) {
-  claim @stage is :refused(_)
+fn Fleet.refuse(edit self, key: Int, pid: Int, reason: Text) {
+  claim @launched[key].stage is :refused(_)
 
+  probe = @launched[key].probe
   logging.warn("a probe won't be measured", [
-    ("probe", "{@probe.number}"),
+    ("probe", "{probe.number}"),
     ("pid", "{pid}"),
-    ("slack_ns", "{@probe.slack}"),
+    ("slack_ns", "{probe.slack}"),
     ("reason", "{reason}"),
   ])
-  @stage = :refused(reason)
-  @deadline = none
-  running.stop(key)
+  @launched[key].begin(:refused(reason))
+  @children.stop(key)
 }
 
 // The line that releases a probe is only queued here. The next wait sends them all together.
-fn Launched.release(edit self, edit running: Children<Int>, key: Int) {
+fn Fleet.release(edit self, key: Int) {
   // A probe is only told to go once its own process has been granted its own slack.
-  claim before Children.send(_, _, _) { was_granted(old @pid, old @probe.slack) }
+  claim before Children.send(_, _, _) {
+    was_granted(old @launched[key].pid, old @launched[key].probe.slack)
+  }
 
-  claim (@stage is :sleeping) == (slack.grant returned _)
-  claim @stage is :sleeping | :refused(_)
+  claim (@launched[key].stage is :sleeping) == (slack.grant returned _)
+  claim @launched[key].stage is :sleeping | :refused(_)
 
-  pid = @pid else panic("a probe that is ready has started")
-  slack.grant(pid, @probe.slack) catch refusal {
-    @refuse(edit running, key, pid, refusal.describe())
-    return
+  pid = @launched[key].pid else panic("a probe that is ready has started")
+  slack.grant(pid, @launched[key].probe.slack) catch refusal {
+    return @refuse(key, pid, refusal.describe())
   }
 
   // If the probe has died, this goes nowhere, and its exit status tells why.
-  _ = running.send(key, protocol.go_line)
-  @stage = :sleeping
-  @deadline = none
+  _ = @children.send(key, protocol.go_line)
+  @launched[key].begin(:sleeping)
 }
 
-fn Launched.ask_for_report(edit self, edit running: Children<Int>, key: Int) {
+fn Fleet.ask_for_report(edit self, key: Int) {
   // Another program may have changed its slack, so it only reports if that's still in place.
-  claim before Children.close(_, _) { was_confirmed(old @pid, old @probe.slack) }
-  claim @stage is not :reporting or was_confirmed(old @pid, old @probe.slack)
-
-  pid = @pid else panic("a probe that has slept has started")
-  slack.confirm(pid, @probe.slack) catch refusal {
-    @refuse(edit running, key, pid, "after its sleeps, {refusal.describe()}")
-    return
+  claim before Children.close(_, _) {
+    was_confirmed(old @launched[key].pid, old @launched[key].probe.slack)
   }
 
-  running.close(key)
-  @stage = :reporting
-  @deadline = none
+  claim @launched[key].stage is not :reporting
+    or was_confirmed(old @launched[key].pid, old @launched[key].probe.slack)
+
+  pid = @launched[key].pid else panic("a probe that has slept has started")
+  slack.confirm(pid, @launched[key].probe.slack) catch refusal {
+    return @refuse(key, pid, "after its sleeps, {refusal.describe()}")
+  }
+
+  @children.close(key)
+  @launched[key].begin(:reporting)
 }
 
 fn describe_end(status: exec.ExitStatus) -> Text {
@@ -380,27 +398,21 @@ spec fn only_own_slacks_written(launched: [Launched]) -> Bool {
   }
 }
 
-fn launch_all(edit running: Children<Int>, probes: [Probe]) -> List<Launched> {
-  claim result.size == probes.size
+fn launch_all(probes: [Probe]) -> Fleet {
+  claim result.launched.size == probes.size
   claim every at in 0..probes.size {
-    result[at].probe == probes[at] and not is_released(result[at])
+    result.launched[at].probe == probes[at] and not is_released(result.launched[at])
   }
+
+  var fleet = Fleet { children: Children<Int>.new(max_queued_bytes: protocol.go_line.size) }
 
   // A plan may use up every descriptor. Holding two back until this returns leaves some for /proc,
   // so that the probes that did start can still be measured.
   _spare = Exec.pipe()
 
-  var launched = List<Launched>()
-  for key, probe in probes {
-    launched.push(launch(edit running, key, probe))
-
-    // Children takes one more descriptor for a child at its next wait. If later probes had used
-    // them up, it would poll for that child all through the sleeps.
-    if launched[key].pid is not none { collect(edit running, edit launched, 0s) }
-  }
-
-  finish_stage(edit running, edit launched)
-  launched
+  for probe in probes { fleet.launch(probe) }
+  fleet.finish_stage()
+  fleet
 }
 
 // Each probe with slack that was released has said that it's done, has ended or has been killed.
@@ -414,53 +426,53 @@ spec fn slack_is_over(launched: [Launched]) -> Bool {
   }
 }
 
-fn release_all(edit running: Children<Int>, edit launched: [Launched]) {
-  claim slack_is_over(launched)
-  claim only_granted_advance(old launched, launched)
-  claim only_own_slacks_written(launched)
+fn Fleet.release_all(edit self) {
+  claim slack_is_over(@launched)
+  claim only_granted_advance(old @launched, @launched)
+  claim only_own_slacks_written(@launched)
 
   // Nothing waits for a child in this loop, so no pid can be freed and given to another process.
-  for key in 0..launched.size {
-    if launched[key].is_waiting() { launched[key].release(edit running, key) }
+  for key in 0..@launched.size {
+    if @launched[key].is_waiting() { @release(key) }
   }
 
-  while launched.any(each => each.sleeps_with_slack()) { watch(edit running, edit launched) }
+  while @launched.any(each => each.sleeps_with_slack()) { @watch() }
 }
 
 // If no probe with slack was released, "go" is still queued, so there will be no extra sleep.
-fn stop_baseline(edit running: Children<Int>, edit launched: [Launched], take lock: Hold) {
-  proved require slack_is_over(launched)
-  claim only_granted_advance(old launched, launched)
+fn Fleet.stop_baseline(edit self, take lock: Hold) {
+  proved require slack_is_over(@launched)
+  claim only_granted_advance(old @launched, @launched)
 
   _ = take lock
-  for edit each in launched {
+  for edit each in @launched {
     if each.probe.is_baseline() and each.stage is :sleeping { each.stage = :stopping }
   }
 
-  finish_stage(edit running, edit launched)
+  @finish_stage()
 }
 
-fn gather_reports(edit running: Children<Int>, edit launched: [Launched]) {
-  claim only_granted_advance(old launched, launched)
+fn Fleet.gather_reports(edit self) {
+  claim only_granted_advance(old @launched, @launched)
 
-  for key in 0..launched.size {
-    if launched[key].stage is :sleeping | :stopping and launched[key].is_waiting() {
-      launched[key].ask_for_report(edit running, key)
+  for key in 0..@launched.size {
+    if @launched[key].stage is :sleeping | :stopping and @launched[key].is_waiting() {
+      @ask_for_report(key)
     }
   }
 
-  finish_stage(edit running, edit launched)
+  @finish_stage()
 }
 
-fn results_of(launched: [Launched]) -> List<ProbeResult> {
-  claim result.size == launched.size
-  claim every at in 0..launched.size {
-    result[at].probe == launched[at].probe.label()
-      and result[at].pid == launched[at].pid
-      and (result[at].outcome is not :measured(_) or is_released(launched[at]))
+fn Fleet.results(self) -> List<ProbeResult> {
+  claim result.size == @launched.size
+  claim every at in 0..@launched.size {
+    result[at].probe == @launched[at].probe.label()
+      and result[at].pid == @launched[at].pid
+      and (result[at].outcome is not :measured(_) or is_released(@launched[at]))
   }
 
-  launched.map(each => ProbeResult {
+  @launched.map(each => ProbeResult {
     probe: each.probe.label(),
     pid: each.pid,
     outcome: each.outcome(),
@@ -482,12 +494,12 @@ fn hold_lock() -> Hold {
 }
 
 // They would take the other program's lock for the runner's, and stop whenever that one goes.
-fn refuse_baseline(edit running: Children<Int>, edit launched: [Launched]) {
-  claim only_granted_advance(old launched, launched)
+fn Fleet.refuse_baseline(edit self) {
+  claim only_granted_advance(old @launched, @launched)
 
-  for key in 0..launched.size {
-    if launched[key].probe.is_baseline() and launched[key].pid is some(pid) {
-      launched[key].refuse(edit running, key, pid, sweep_lock.taken_reason)
+  for key in 0..@launched.size {
+    if @launched[key].probe.is_baseline() and @launched[key].pid is some(pid) {
+      @refuse(key, pid, sweep_lock.taken_reason)
     }
   }
 }
@@ -518,28 +530,27 @@ pub fn run(probes: [Probe]) -> List<ProbeResult> {
   }
 
   // Every wait for a probe comes after the runner has dropped the slack that it inherited.
-  claim before launch_all(_, _) { OwnThread.set_timer_slack(own_slack) called }
+  claim before launch_all(_) { OwnThread.set_timer_slack(own_slack) called }
 
-  claim never uses Children.send except [Launched.release]
-  claim never uses Children.close except [Launched.ask_for_report]
+  claim never uses Children.send except [Fleet.release]
+  claim never uses Children.close except [Fleet.ask_for_report]
   claim never uses Children.set_time_limit
 
   OwnThread.set_timer_slack(own_slack)
   lock = hold_lock()
-  var running = Children<Int>.new(max_queued_bytes: protocol.go_line.size)
-  var launched = launch_all(edit running, probes)
-  if lock is :taken { refuse_baseline(edit running, edit launched) }
+  var fleet = launch_all(probes)
+  if lock is :taken { fleet.refuse_baseline() }
 
   // This comes after the launch, so that the probes don't inherit it.
   usual_priority = raise_priority()
-  release_all(edit running, edit launched)
-  stop_baseline(edit running, edit launched, lock)
+  fleet.release_all()
+  fleet.stop_baseline(lock)
   if usual_priority is some(usual) { _ = ProcessControl.nice(usual) }
 
-  gather_reports(edit running, edit launched)
-  prove every each in launched {
+  fleet.gather_reports()
+  prove every each in fleet.launched {
     not is_released(each) or was_granted(each.pid, each.probe.slack)
   }
 
-  results_of(launched)
+  fleet.results()
 }
