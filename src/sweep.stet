@@ -135,11 +135,11 @@ fn Fleet.release_all(edit self) {
 }
 
 // If no probe with slack was released, "go" is still queued, so there will be no extra sleep.
-fn Fleet.stop_baseline(edit self, take lock: Hold) {
+fn Fleet.stop_baseline(edit self, take hold: Hold) {
   proved require slack_is_over(@launched)
   claim only_granted_advance(old @launched, @launched)
 
-  _ = take lock
+  _ = take hold
   for edit each in @launched {
     if each.probe.is_baseline() and each.stage is :sleeping { each.stage = :stopping }
   }
@@ -207,14 +207,14 @@ pub fn run(probes: [Probe]) -> List<ProbeResult> {
   claim never uses Children.set_time_limit
 
   OwnThread.set_timer_slack(own_slack)
-  lock = hold_lock()
+  hold = hold_lock()
   var fleet = launch_all(probes)
-  if lock is :taken { fleet.refuse_baseline() }
+  fleet.refuse_locked_out(hold)
 
   // This comes after the launch, so that the probes don't inherit it.
   usual_priority = raise_priority()
   fleet.release_all()
-  fleet.stop_baseline(lock)
+  fleet.stop_baseline(hold)
   if usual_priority is some(usual) { _ = ProcessControl.nice(usual) }
 
   fleet.gather_reports()

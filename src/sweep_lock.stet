@@ -10,8 +10,6 @@ import ./units { Pid }
 // can run side by side. The lock is advisory, and nothing is read or written.
 const lock_file: Path = "/proc/version"
 
-pub const taken_reason = "another program has locked /proc/version"
-
 pub type SweepLock { file: io.File, runner: Pid }
 
 pub fn open(runner: Pid) -> SweepLock { SweepLock { file: io.open(lock_file), runner } }
@@ -31,9 +29,4 @@ pub fn SweepLock.is_held(self) -> Bool {
     :unlocked => false
     :failed(why) => fail @file.error(why)
   }
-}
-
-// Whether another program has the lock of a runner that doesn't. It's false if that can't be seen.
-pub fn is_taken(runner: Pid) -> Bool {
-  open(runner).is_held() catch _ { false }
 }

@@ -16,7 +16,7 @@ type Launched {
   stage: Stage = :starting,
   deadline: MonotonicTime? = none,  // for its stage, once its timeout has started
   is_killed: Bool = false,          // at that deadline
-  is_held_up: Bool = false,         // by another program's lock, too long to stop by that deadline
+  met_other_lock: Bool = false,     // when it had no time left for another sleep
   output: List<u8> = [],
   errors: List<u8> = [],
   status: exec.ExitStatus? = none,
@@ -79,7 +79,7 @@ fn Launched.outcome(self) -> Outcome {
   }
 
   if @stage is :refused(reason) { return :failed(reason) }
-  if @is_killed and @is_held_up and @stage is :stopping { return :killed(sweep_lock.taken_reason) }
+  if @is_killed and @is_locked_in() { return :killed(other_lock_reason) }
   if @is_killed { return :killed("at its timeout of {@timeout()}") }
 
   status = @status else panic("every probe has ended")

@@ -1,13 +1,19 @@
-// What happens when another program has locked the byte that's meant for the runner's lock.
+// A baseline probe can't tell the runner's lock from another program's on the same byte. That can
+// cost it its measurement in two ways, and its reason then names the lock:
+//
+// - It's locked out if the runner can't take its lock, and is refused before it sleeps.
+// - It's locked in if the other lock outlasts the runner's, so that it sleeps on until it's killed.
 part of sweep
 
-// It's taken if another program has it to itself.
-type Hold = held(SweepLock) | taken | failed
+const other_lock_reason = "another program has locked /proc/version"
+
+// What came of the runner's attempt to take its lock.
+type Hold = held(SweepLock) | locked_out | failed
 
 // Without the lock, each baseline probe fails, and the others are still measured.
 fn hold_lock() -> Hold {
   lock = sweep_lock.hold(Process.pid()) catch e {
-    if e.reason is :busy { return :taken }
+    if e.reason is :busy { return :locked_out }
     logging.warn("the baseline won't be measured", [("reason", "{e}")])
     return :failed
   }
@@ -15,13 +21,14 @@ fn hold_lock() -> Hold {
   :held(lock)
 }
 
-// They would take the other program's lock for the runner's, and stop whenever that one goes.
-fn Fleet.refuse_baseline(edit self) {
+// The baseline probes would stop whenever the other program's lock went.
+fn Fleet.refuse_locked_out(edit self, hold: Hold) {
   claim only_granted_advance(old @launched, @launched)
 
+  if hold is not :locked_out { return }
   for key in 0..@launched.size {
     if @launched[key].probe.is_baseline() and @launched[key].pid is some(pid) {
-      @refuse(key, pid, sweep_lock.taken_reason)
+      @refuse(key, pid, other_lock_reason)
     }
   }
 }
@@ -35,17 +42,24 @@ fn Launched.last_chance(self) -> MonotonicTime? {
   (try @deadline) - @probe.interval / 1000 * 1us
 }
 
-// A baseline probe can't tell another program's lock from the runner's, and sleeps on. So the
-// runner looks for one from each probe's last chance on. Returns when the next such chance comes.
+// The runner has let go of its own lock by now. This is false if the file can't be looked at.
+fn has_other_lock() -> Bool {
+  sweep_lock.open(Process.pid()).is_held() catch _ { false }
+}
+
+// Looks for a lock from each probe's last chance on. Returns when the next such chance comes.
 fn Fleet.look_for_other_lock(edit self, now: MonotonicTime) -> MonotonicTime {
   claim only_news_differs(old @launched, @launched)
 
   chances = @launched.filter_map(each => each.last_chance())
-  if chances.any(chance => chance <= now) and sweep_lock.is_taken(Process.pid()) {
+  if chances.any(chance => chance <= now) and has_other_lock() {
     for edit each in @launched {
-      if each.last_chance() is some(chance) and chance <= now { each.is_held_up = true }
+      if each.last_chance() is some(chance) and chance <= now { each.met_other_lock = true }
     }
   }
 
   chances.filter(chance => chance > now).min() else MonotonicTime.distant_future()
 }
+
+// A probe that got as far as its report did stop, whatever lock it met.
+fn Launched.is_locked_in(self) -> Bool { @met_other_lock and @stage is :stopping }
