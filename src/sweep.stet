@@ -79,6 +79,10 @@ spec fn only_granted_advance(earlier: [Launched], later: [Launched]) -> Bool {
   }
 }
 
+spec fn only_granted_released(launched: [Launched]) -> Bool {
+  every each in launched { not is_released(each) or was_granted(each.pid, each.probe.slack) }
+}
+
 spec fn was_granted(pid: Int?, nanos: Int) -> Bool {
   any slack.grant(target, granted) returned _ { target == pid and granted == nanos }
 }
@@ -210,17 +214,17 @@ pub fn run(probes: [Probe]) -> List<ProbeResult> {
   hold = hold_lock()
   var fleet = launch_all(probes)
   fleet.refuse_locked_out(hold)
+  prove only_granted_released(fleet.launched)
 
   // This comes after the launch, so that the probes don't inherit it.
   usual_priority = raise_priority()
   fleet.release_all()
+  prove only_granted_released(fleet.launched)
   fleet.stop_baseline(hold)
+  prove only_granted_released(fleet.launched)
   if usual_priority is some(usual) { _ = ProcessControl.nice(usual) }
 
   fleet.gather_reports()
-  prove every each in fleet.launched {
-    not is_released(each) or was_granted(each.pid, each.probe.slack)
-  }
-
+  prove only_granted_released(fleet.launched)
   fleet.results()
 }
