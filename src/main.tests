@@ -94,11 +94,7 @@ fn with_runner(
   scenarios.run(runner, false, settings: env, files: files, other_programs: probe, scene)
 }
 
-fn with_programs(source: Str, probe: concurrent fn(Str) -> u8, scene: fn()) {
-  with_runner(main, source, probe, scene)
-}
-
-fn with_plan(source: Str, scene: fn()) { with_programs(source, probe_main, scene) }
+fn with_plan(source: Str, scene: fn()) { with_runner(main, source, probe_main, scene) }
 
 // Runs a whole sweep, with a process for each probe.
 fn with_sweep(source: Str, check: fn(CommandResult)) {
@@ -250,10 +246,15 @@ fn timed_probe_main(_program: Str) -> u8 {
   with Timer = MachineTimer {} { probe_program.main() }
 }
 
-// Starts a sweep on the machine where sleeps take time, and passes on its runner.
-fn with_timed_sweep(source: Str, scene: fn(HostProcess)) {
+// Like with_plan, but the probes sleep on the FakeMachine.
+fn with_timed_plan(source: Str, scene: fn()) {
   sim.set_max_delay(0ms)
-  with_programs(source, timed_probe_main, () => scene(start_command("run plan.json")))
+  with_runner(main, source, timed_probe_main, scene)
+}
+
+// Starts a sweep there, and passes on its runner.
+fn with_timed_sweep(source: Str, command: Str = "run plan.json", scene: fn(HostProcess)) {
+  with_timed_plan(source, () => scene(start_command(command)))
 }
 
 fn outcomes(runner: HostProcess) -> List<Text> {
@@ -399,21 +400,16 @@ fn lock_version(mode: system.Lock) -> io.File {
   file
 }
 
-const locked_out = "another program has locked /proc/version"
+const lock_reason = "another program has locked /proc/version"
 
 test "a probe that another program's lock costs its measurement says so" with scenarios {
   (mode, outcome) = each((system.Lock.shared, "killed"), (:exclusive, "failed"))
-  sim.set_max_delay(0ms)
-  with_programs(
-    `{"slacks": ["50us"], "intervals": ["20ms"], "wakeups": 5}`,
-    timed_probe_main,
-    () => {
-      _lock = lock_version(mode)
-      runner = start_command("run plan.json")
-      expect runner.wait_for_exit(1m) == 3
-      expect outcomes(runner) == ["{outcome}: {locked_out}", "measured"]
-    },
-  )
+  with_timed_plan(`{"slacks": ["50us"], "intervals": ["20ms"], "wakeups": 5}`, () => {
+    _lock = lock_version(mode)
+    runner = start_command("run plan.json")
+    expect runner.wait_for_exit(1m) == 3
+    expect outcomes(runner) == ["{outcome}: {lock_reason}", "measured"]
+  })
 }
 
 // These count from 50 ms before the runner starts, in steps of 100 ms.
@@ -424,9 +420,8 @@ test "whenever a lock comes and goes, a baseline probe lasts the sweep or blames
   lock: DrawnLock,
 ) with scenarios {
   set_time_limit(120s)
-  sim.set_max_delay(0ms)
   source = `{"slacks": ["500ms"], "intervals": ["30ms", "410ms"], "wakeups": 1, "timeout": "1s"}`
-  with_programs(source, timed_probe_main, () => {
+  with_timed_plan(source, () => {
     (runner, _) = tasks.all(
       () => {
         _ = tasks.sleep(50ms)
@@ -442,7 +437,7 @@ test "whenever a lock comes and goes, a baseline probe lasts the sweep or blames
     expect runner.wait_for_exit(1m) is not none
     for row, outcome in outcomes(runner) {
       is_baseline = row % 2 == 0
-      expect outcome == "measured" or (is_baseline and outcome.ends_with(locked_out))
+      expect outcome == "measured" or (is_baseline and outcome.ends_with(lock_reason))
       if is_baseline and outcome == "measured" {
         interval = [30ms, 410ms][row / 2]
         expect Machine.naps.any(nap => {
@@ -629,14 +624,6 @@ test "a sweep that's cut short or can't be read is refused by name" with scenari
   })
 }
 
-test "a saved sweep's lost report exits with 4" with scenarios {
-  with_files([("a.json", small_sweep)], () => {
-    reader = start_command("report a.json")
-    reader.close_output()
-    expect reader.wait_for_exit(1m) == 4 and reader.stderr().contains("the report was lost")
-  })
-}
-
 const saving = "run plan.json --save sweep.json"
 
 test "a saved sweep gives the report and the verdict that its run did" with scenarios {
@@ -650,14 +637,9 @@ test "a saved sweep gives the report and the verdict that its run did" with scen
   })
 }
 
-fn with_timed_save(source: Str, scene: fn(HostProcess)) {
-  sim.set_max_delay(0ms)
-  with_programs(source, timed_probe_main, () => scene(start_command(saving)))
-}
-
 test "extra wakeups and killed probes are saved too" with scenarios {
   source = `{"slacks": ["1h"], "intervals": ["100ms"], "wakeups": 2, "timeout": "1s"}`
-  with_timed_save(source, runner => {
+  with_timed_sweep(source, saving, runner => {
     expect runner.wait_for_exit(1m) == 3 and wakeups_with(runner, "1") == "11"
     expect scenarios.holds(read_file("sweep.json"), `"killed":"at its timeout of 1s"`)
     expect run_command("report sweep.json").stdout == runner.stdout()
@@ -665,7 +647,7 @@ test "extra wakeups and killed probes are saved too" with scenarios {
 }
 
 test "a sweep is saved even if its report is lost" with scenarios {
-  with_timed_save(plan_text, runner => {
+  with_timed_sweep(plan_text, saving, runner => {
     runner.close_output()
     expect runner.wait_for_exit(1m) == 4
     expect run_command("report sweep.json").stdout.starts_with("Probes: 6 measured")
@@ -683,7 +665,7 @@ test "a file that exists or can't be created launches nothing" with scenarios {
 }
 
 test "a save that fails says why, and the report is still printed" with scenarios {
-  with_timed_save(uneven_plan, runner => {
+  with_timed_sweep(uneven_plan, saving, runner => {
     _ = tasks.sleep(1s)
     scenarios.main_host().edit_disk(disk => disk.free_bytes = 100)
     expect runner.wait_for_exit(1m) == 4 and outcomes(runner) == ["measured", "measured"]
@@ -718,7 +700,7 @@ test "a save that runs out of memory says so, and the report is still printed" w
 }
 
 test "of two sweeps that are saved under one name, the first to end keeps it" with scenarios {
-  with_timed_save(uneven_plan, first => {
+  with_timed_sweep(uneven_plan, saving, first => {
     _ = tasks.sleep(1s)
     expect read_file("sweep.json") is none
     second = start_command(saving)
@@ -889,7 +871,7 @@ test "two sweeps with the same values are refused, naming both" with scenarios {
 }
 
 // A saved probe with an interval of 1 ms and two sleeps, which overshot by these amounts.
-fn probe_text(pid: Int, slack: Int, began: Int, first: Int, second: Int) -> Text {
+fn measured_probe(pid: Int, slack: Int, began: Int, first: Int, second: Int) -> Text {
   woke = began + 1_000_000 + first
   sleeps = "[[{began}, {woke}], [{woke + 500}, {woke + 500 + 1_000_000 + second}]]"
   "\{\"pid\": {pid}, \"slack_ns\": {slack}, \"interval_ns\": 1000000, \"sleeps\": {sleeps}}"
@@ -897,16 +879,16 @@ fn probe_text(pid: Int, slack: Int, began: Int, first: Int, second: Int) -> Text
 
 fn sweep_text(probes: [Text]) -> Text { "\{\"probes\": [{probes.join(", ")}]}\n" }
 
-const baseline_71 = probe_text(71, 1, 5_000_000_000, 20_000, 30_000)
-const late_72 = probe_text(72, 50_000, 5_000_000_000, 60_000, 95_000)
+const baseline_71 = measured_probe(71, 1, 5_000_000_000, 20_000, 30_000)
+const late_72 = measured_probe(72, 50_000, 5_000_000_000, 60_000, 95_000)
 
 const on_time_sweep = sweep_text([
-  probe_text(81, 1, 9_000_000_000, 25_000, 21_000),
-  probe_text(82, 50_000, 9_000_000_000, 70_000, 64_000),
+  measured_probe(81, 1, 9_000_000_000, 25_000, 21_000),
+  measured_probe(82, 50_000, 9_000_000_000, 70_000, 64_000),
 ])
 
 test "a sweep and a trimmed copy of it are refused, naming both" with scenarios {
-  removed = probe_text(73, 1_000_000, 5_000_000_000, 900_000, 1_010_000)
+  removed = measured_probe(73, 1_000_000, 5_000_000_000, 900_000, 1_010_000)
   whole = sweep_text([baseline_71, late_72, removed])
   trimmed = sweep_text([baseline_71, late_72])
   with_files([("whole.json", whole), ("trimmed.json", trimmed)], () => {
@@ -917,7 +899,7 @@ test "a sweep and a trimmed copy of it are refused, naming both" with scenarios 
 
 test "one shared probe is refused, wherever it is in each file" with scenarios {
   mon = sweep_text([baseline_71, late_72])
-  wed = sweep_text([late_72, probe_text(91, 1, 13_000_000_000, 22_000, 28_000)])
+  wed = sweep_text([late_72, measured_probe(91, 1, 13_000_000_000, 22_000, 28_000)])
   with_files([("mon.json", mon), ("tue.json", on_time_sweep), ("wed.json", wed)], () => {
     stderr = "slack-sweep: mon.json and wed.json share a measured probe\n"
     expect run_command("combine mon.json tue.json wed.json")
@@ -932,8 +914,8 @@ test "sweeps may share their pids, and probes that failed or were killed" with s
     `
   a = sweep_text([baseline_71, late_72, lost])
   b = sweep_text([
-    probe_text(71, 1, 9_000_000_000, 20_000, 30_000),
-    probe_text(72, 50_000, 9_000_000_000, 60_000, 95_000),
+    measured_probe(71, 1, 9_000_000_000, 20_000, 30_000),
+    measured_probe(72, 50_000, 9_000_000_000, 60_000, 95_000),
     lost,
   ])
   stdout = """
@@ -994,7 +976,7 @@ type Variation =
 type Variations = List<Variation> where 1 <= it.size <= 3
 type DrawnFiles = List<Variations> where 2 <= it.size <= 4
 
-fn Variation.probe_text(self) -> Text {
+fn Variation.as_json(self) -> Text {
   plain = `{"pid": 7, "slack_ns": 1, "interval_ns": 1000, "sleeps": [[0, 1001], [2000, 3002]]}`
   sleeps = `"sleeps": [[0, 1001], [2000, 3002]]`
   match self {
@@ -1016,7 +998,7 @@ test "files are refused just if they're alike or share a measured probe" (files:
   with_files([], () => {
     var clashes = List<Text>()
     for later, probes in files {
-      scenarios.write_file("f{later}", sweep_text(probes.map(probe => probe.probe_text())))
+      scenarios.write_file("f{later}", sweep_text(probes.map(probe => probe.as_json())))
       if not clashes.is_empty() { continue }
       for earlier, others in files[..later] {
         is_shared = probes.any(probe => probe is not :failed | :killed and others.has(probe))
@@ -1039,14 +1021,6 @@ test "one bad file among good ones is refused, and so is one sweep alone" with s
     expect_refused("combine a.json b.json bad.json", ["bad.json"])
     expect_refused("combine missing.json a.json b.json", ["missing.json"])
     expect_refused(each("combine a.json", "combine", "report", "report a.json b.json"), ["--help"])
-  })
-}
-
-test "a lost report of several sweeps exits with 4" with scenarios {
-  with_files([("a.json", small_sweep), ("b.json", other_sweep)], () => {
-    reader = start_command("combine a.json b.json")
-    reader.close_output()
-    expect reader.wait_for_exit(1m) == 4 and reader.stderr().contains("the report was lost")
   })
 }
 
@@ -1312,9 +1286,10 @@ test "run and combine don't take an interval" with scenarios {
   })
 }
 
-test "a lost report of one interval exits with 4" with scenarios {
-  with_files([("a.json", two_intervals)], () => {
-    reader = start_command("report a.json --interval 20ms")
+test "a lost report of saved sweeps exits with 4" with scenarios {
+  with_files([("a.json", small_sweep), ("b.json", other_sweep), ("c.json", two_intervals)], () => {
+    command = each("report a.json", "report c.json --interval 20ms", "combine a.json b.json")
+    reader = start_command(command)
     reader.close_output()
     expect reader.wait_for_exit(1m) == 4 and reader.stderr().contains("the report was lost")
   })

@@ -80,7 +80,9 @@ spec fn only_granted_advance(earlier: [Launched], later: [Launched]) -> Bool {
 }
 
 spec fn only_granted_released(launched: [Launched]) -> Bool {
-  every each in launched { not is_released(each) or was_granted(each.pid, each.probe.slack) }
+  every each in launched {
+    not is_released(each) or was_granted(each.pid, each.probe.slack)
+  }
 }
 
 spec fn was_granted(pid: Int?, nanos: Int) -> Bool {
