@@ -1,84 +1,24 @@
-// These tests run the real main on a simulated machine.
-import clock { FineClock, Timer }
+// Runs the real main on a simulated machine. The probes' sleeps need one of two fakes:
+//
+// - Use FakeKernel, through with_plan or with_sweep, to test what's measured. Each overshoot is
+//   exact to the nanosecond, but no test can act during the sleeps, and there are no extra ones.
+// - Use FakeMachine, through with_timed_plan or with_timed_sweep, to test what happens when, as
+//   with timeouts, extra sleeps and locks. Sleeps take simulated time, and use their slack in whole
+//   milliseconds.
+//
+// A test that only reads saved sweeps needs neither, and uses with_files.
 import sim
 import system { Disk }
 import tasks
 import unix { Process }
 import server/scenarios { CommandResult, HostProcess, read_file, run_command, start_command }
-import ./fakes { FakeEntries, Meddler, default_slack }
-import ./machine { FakeMachine, Freeze, Machine, MachineTimer, Nap, for_good }
+import ./scenarios/fake_kernel { FakeKernel, Kernel, Meddling, probe_main, scheduling_delay }
+import ./scenarios/fake_machine { FakeMachine, Freeze, Machine, Nap, for_good, timed_probe_main }
+import ./fakes { FakeEntries, Meddler }
 import ./slack { SlackEntry }
 import ./units { Slack }
-import ./probe/main as probe_program
-
-// Tells the test which process is sleeping, which Timer doesn't.
-port Kernel {
-  // Returns how many nanoseconds after its deadline the process wakes.
-  sleep(pid: Int) -> Int
-}
-
-const scheduling_delay = 300
-
-// Another program replaces the slack `from` with `to`, just before a process's nth sleep.
-data Meddling { from: Int, to: Slack, nth: Int }
-
-// Each sleep uses all of its process's slack. With the `faulty` slack, it takes a nanosecond more.
-// With the `stalling` slack, each process's second sleep takes a microsecond more.
-shared type FakeKernel {
-  faulty: Int? = none,
-  stalling: Int? = none,
-  meddling: Meddling? = none,
-  sleeps: Map<Int, Int> = Map(),
-}
-
-FakeKernel is Kernel {
-  fn sleep(edit self, pid: Int) -> Int {
-    @sleeps.increment(pid)
-    if @meddling is some(change) and @sleeps.get(pid) == change.nth {
-      if SlackEntry.slacks.get(pid) == change.from { Meddler.overwrite(pid, change.to) }
-    }
-
-    slack = SlackEntry.slacks.get(pid) else default_slack
-    used = if slack == 1 { 0 } else { slack }
-    stall = if @stalling == slack and @sleeps.get(pid) == 2 { 1000 } else { 0 }
-    used + scheduling_delay + stall + if @faulty == slack { 1 } else { 0 }
-  }
-}
-
-// One probe's time, which passes only while it sleeps.
-type ProbeClock { now: Int = 0 }
-
-ProbeClock is FineClock {
-  fn nanos(self) -> Int { @now }
-}
-
-ProbeClock is Timer {
-  forward sleep
-  fn block_core(edit self, time: Duration) {
-    @now += time.micros() * 1000 + Kernel.sleep(Process.pid())
-  }
-}
-
-// Only a baseline probe's sleeps take any of the machine's time. So the others are over first, and
-// it takes no extra ones.
-data SlowBaseline {}
-
-SlowBaseline is Timer {
-  forward sleep
-  fn block_core(self, time: Duration) {
-    Timer.block_core(time)
-    is_baseline = Env.args().size == 3  // Its slack may have been meddled with.
-    if is_baseline { sim.block_core(1s) }
-  }
-}
 
 with SlackEntry, Meddler = FakeEntries {}, Kernel = FakeKernel {}, Machine = FakeMachine {}
-
-fn probe_main(_program: Str) -> u8 {
-  with FineClock, Timer = ProbeClock {} {
-    with Timer = SlowBaseline {} { probe_program.main() }
-  }
-}
 
 const plan_text = `{"slacks": ["2us", "1ms"], "intervals": ["1ms", "5ms"], "wakeups": 2}`
 
@@ -240,10 +180,6 @@ test "a lost report exits with 4, whatever its verdict" with scenarios {
     expect runner.wait_for_exit(1m) == 4
     expect runner.stderr().ends_with("the report was lost: \"standard output\": it's closed\n")
   })
-}
-
-fn timed_probe_main(_program: Str) -> u8 {
-  with Timer = MachineTimer {} { probe_program.main() }
 }
 
 // Like with_plan, but the probes sleep on the FakeMachine.

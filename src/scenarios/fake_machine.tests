@@ -1,8 +1,10 @@
 // A kernel on which sleeps take simulated time, for tests of what happens when.
+// Keep its path sorting after src/fakes.tests. Otherwise, in Stet 55, killing a frozen probe hangs.
 import clock { Timer }
 import sim
 import unix { Process }
-import ./fakes { Meddler }
+import /src/fakes { Meddler }
+import /src/probe/main as probe_program
 
 // Holds up the sleeps of the probes with this slack and interval, or of all if those are left out.
 pub data Freeze { slack: Int? = none, interval: Duration? = none, at: Duration, length: Duration }
@@ -47,12 +49,16 @@ pub FakeMachine is Machine {
   }
 }
 
-pub data MachineTimer {}
+data MachineTimer {}
 
-pub MachineTimer is Timer {
+MachineTimer is Timer {
   forward sleep
   fn block_core(self, time: Duration) {
     pid = Process.pid()
     sim.block_core(Machine.begin_sleep(pid, Meddler.peek(pid), time, Clock.monotonic()))
   }
+}
+
+pub fn timed_probe_main(_program: Str) -> u8 {
+  with Timer = MachineTimer {} { probe_program.main() }
 }
