@@ -10,17 +10,15 @@
 import sim
 import system { Disk }
 import tasks
-import unix { Process }
 import server/scenarios { CommandResult, HostProcess, read_file, run_command, start_command }
 import ./scenarios/fake_kernel { FakeKernel, Kernel, Meddling, probe_main, scheduling_delay }
 import ./scenarios/fake_machine { FakeMachine, Freeze, Machine, Nap, for_good, timed_probe_main }
 import ./fakes { FakeEntries, Meddler }
 import ./slack { SlackEntry }
-import ./units { Slack }
 
 with SlackEntry, Meddler = FakeEntries {}, Kernel = FakeKernel {}, Machine = FakeMachine {}
 
-const plan_text = `{"slacks": ["2us", "1ms"], "intervals": ["1ms", "5ms"], "wakeups": 2}`
+pub const plan_text = `{"slacks": ["2us", "1ms"], "intervals": ["1ms", "5ms"], "wakeups": 2}`
 
 // Runs the scene on a machine that has this runner, this probe program and this plan.json.
 fn with_runner(
@@ -34,133 +32,11 @@ fn with_runner(
   scenarios.run(runner, false, settings: env, files: files, other_programs: probe, scene)
 }
 
-fn with_plan(source: Str, scene: fn()) { with_runner(main, source, probe_main, scene) }
+pub fn with_plan(source: Str, scene: fn()) { with_runner(main, source, probe_main, scene) }
 
 // Runs a whole sweep, with a process for each probe.
-fn with_sweep(source: Str, check: fn(CommandResult)) {
+pub fn with_sweep(source: Str, check: fn(CommandResult)) {
   with_plan(source, () => check(run_command("run plan.json")))
-}
-
-test "each probe's slack is written and read back before it first sleeps" with scenarios {
-  with_sweep(plan_text, ran => {
-    expect ran.exit_code == 0 and ran.stderr == ""
-    expect Kernel.sleep.calls.size == 12
-    expect before Kernel.sleep(pid) {
-      any SlackEntry.write(written, slack) returned :done {
-        written == pid and SlackEntry.read(pid) returned :holds(slack)
-      }
-    }
-  })
-}
-
-// The fake kernel's overshoots tell which slack was in place during each sleep.
-fn check_slack_stays(planned: Slack) {
-  with_sweep("\{\"slacks\": [\"{planned}ns\"], \"intervals\": [\"1ms\"], \"wakeups\": 3}", ran => {
-    expect ran.exit_code == 0
-    overshoots = Kernel.sleep.calls.filter_map(call => call.result).sorted()
-    baseline = List.filled(3, scheduling_delay)
-    others = if planned == 1 { [] } else { List.filled(3, planned + scheduling_delay) }
-    expect overshoots == baseline + others
-  })
-}
-
-test "a slack stays in place for every sleep" (planned: Slack) with scenarios {
-  check_slack_stays(planned)
-}
-
-test "a large slack stays in place too" with scenarios {
-  check_slack_stays(each(10_000_000, 3_000_000_000, units.max_nanos))
-}
-
-test "only probes that kept their slack are measured" (to: Slack) with scenarios {
-  from = each(1, 2000)
-  Kernel.meddling = Meddling { from, to, nth: each(1, 2) }
-  with_sweep(`{"slacks": ["2us"], "intervals": ["1ms"], "wakeups": 2}`, ran => {
-    rows = ran.stdout.lines().last_items(2).map(line => line.words().list())
-    for row in rows {
-      [_, pid, slack, _, outcome, ..] = row else panic("not a probe's row")
-      held = SlackEntry.slacks.get(pid.to_int() else panic("it started"))
-      expect (outcome == "measured") == (held == slack.to_int())
-    }
-
-    expect ran.exit_code == if to == from { 0 } else { 3 }
-  })
-}
-
-test "a kernel that takes a nanosecond too much is caught" with scenarios {
-  Kernel.faulty = 2000
-  with_sweep(plan_text, ran => {
-    expect ran.exit_code == 1
-    expect ran.stdout.starts_with("""
-      Probes: 6 measured, 0 failed, 0 killed
-      Baseline delay: 300 ns, the largest overshoot with no slack (1 ns)
-      Late wakeups: 4
-
-      Overshoot by slack
-      slack_ns  probes  wakeups   min_ns  median_ns   p99_ns   max_ns  late
-             1     2/2        4      300        300      300      300     0
-          2000     2/2        4     2301       2301     2301     2301     4
-       1000000     2/2        4  1000300    1000300  1000300  1000300     0
-
-      Late wakeups
-      probe  slack_ns  interval_ns  wakeup  overshoot_ns  excess_ns
-          2      2000      1000000       1          2301          1
-          2      2000      1000000       2          2301          1
-          5      2000      5000000       1          2301          1
-          5      2000      5000000       2          2301          1
-
-      """)
-  })
-}
-
-test "one stall is listed under its own probe and wakeup, and delays no other" with scenarios {
-  Kernel.stalling = 7
-  source = `{"slacks": ["5ns", "7ns"], "intervals": ["1us", "1000h"], "wakeups": 4}`
-  with_sweep(source, ran => {
-    expect ran.exit_code == 1
-    expect ran.stdout.contains("""
-      probe  slack_ns       interval_ns  wakeup  overshoot_ns  excess_ns
-          3         7              1000       2          1307       1000
-          6         7  3600000000000000       2          1307       1000
-
-      Probes
-      """)
-    expect ran.stdout.contains("Baseline delay: 300 ns")
-    expect ran.stdout.contains("\nLate wakeups: 2\n")
-  })
-}
-
-test "a probe whose slack is ignored is reported, and never sleeps" with scenarios {
-  SlackEntry.ignored = [2000]
-  with_sweep(plan_text, ran => {
-    expect ran.exit_code == 3
-    expect ran.stdout.count("failed: its slack read back as 50000 ns") == 2
-    expect ran.stderr.count("warn: a probe won't be measured") == 2
-    expect Kernel.sleep.calls.size == 8
-    expect before Kernel.sleep(pid) { SlackEntry.write(pid, 2000) never called }
-  })
-}
-
-test "a plan that's missing or wrong launches nothing" with scenarios {
-  with_plan(`{"slacks": []}`, () => {
-    expect run_command("run x")
-      == CommandResult { exit_code: 2, stderr: "slack-sweep: \"x\": no such file or folder\n" }
-    expect run_command("run plan.json")
-      == CommandResult { exit_code: 2, stderr: "slack-sweep: bad plan: \"intervals\": is needed\n" }
-  })
-}
-
-test "a plan has no names for the baseline, and its limits hold" with scenarios {
-  (field, complaint) = each(
-    (`"margin": "50us"`, "allowed"),
-    (`"baseline_wakeups": 2000`, "allowed"),
-    (`"wakeups": 0`, "wakeups"),
-    (`"timeout": "999us"`, "timeout"),
-  )
-
-  with_sweep(`{"slacks": ["20ms"], "intervals": ["1ms"], ` + field + "}", ran => {
-    expect ran.exit_code == 2 and ran.stdout == "" and ran.stderr.contains(complaint)
-  })
 }
 
 test "a wrong command line launches nothing" with scenarios {
@@ -171,302 +47,31 @@ test "a wrong command line launches nothing" with scenarios {
   })
 }
 
-test "a lost report exits with 4, whatever its verdict" with scenarios {
-  Kernel.faulty = each(none, 2000)
-  SlackEntry.denied = each([], [1])
-  with_plan(plan_text, () => {
-    runner = start_command("run plan.json")
-    runner.close_output()
-    expect runner.wait_for_exit(1m) == 4
-    expect runner.stderr().ends_with("the report was lost: \"standard output\": it's closed\n")
-  })
-}
-
 // Like with_plan, but the probes sleep on the FakeMachine.
-fn with_timed_plan(source: Str, scene: fn()) {
+pub fn with_timed_plan(source: Str, scene: fn()) {
   sim.set_max_delay(0ms)
   with_runner(main, source, timed_probe_main, scene)
 }
 
 // Starts a sweep there, and passes on its runner.
-fn with_timed_sweep(source: Str, command: Str = "run plan.json", scene: fn(HostProcess)) {
+pub fn with_timed_sweep(source: Str, command: Str = "run plan.json", scene: fn(HostProcess)) {
   with_timed_plan(source, () => scene(start_command(command)))
 }
 
-fn outcomes(runner: HostProcess) -> List<Text> {
+pub fn outcomes(runner: HostProcess) -> List<Text> {
   table = runner.stdout().cut_text("\nProbes\n").1 else panic("no report")
   table.lines()[1..].map(row => row.words().list()[4..].join(" "))
 }
 
-// Lets this much more time pass, and says which of the probes that slept are still there.
-fn alive_after(time: Duration) -> List<Bool> {
-  _ = tasks.sleep(time)
-  Set.of(Machine.naps.map(nap => nap.pid)).keys().sorted().map(pid => Process.is_alive(pid))
-}
-
-test "a frozen probe is killed at its own timeout, and no other is" with scenarios {
-  Machine.freezes = [Freeze { slack: 1_000_000, interval: 1ms, at: 100ms, length: for_good }]
-  with_timed_sweep(`{"slacks": ["1ms"], "intervals": ["200ms", "1ms"]}`, runner => {
-    expect alive_after(10_600ms) == [true, true, true, true]
-    expect alive_after(200ms) == [true, true, true, false]
-    expect runner.wait_for_exit(9s) is none
-    expect runner.wait_for_exit(1s) == 3
-    expect outcomes(runner)
-      == ["measured", "measured", "measured", "killed: at its timeout of 10.6s"]
-  })
-}
-
-const uneven_plan = `{"slacks": ["20ms"], "intervals": ["1ms"]}`
-
-test "a stall of the whole machine isn't blamed on slack" with scenarios {
-  Machine.freezes = [Freeze { at: 1s, length: 300ms }]
-  with_timed_sweep(uneven_plan, runner => {
-    expect runner.wait_for_exit(1m) == 0
-    expect runner.stdout().contains("\nBaseline delay: 300000000 ns")
-  })
-}
-
-type Millis = Int where 1 <= it <= 12
-type Slacks = List<Millis> where it.size <= 2
-type Intervals = List<Millis> where 1 <= it.size <= 2
-type Wakeups = Int where 1 <= it <= 4
-data DrawnPlan { slacks: Slacks, intervals: Intervals, wakeups: Wakeups }
-
-fn DrawnPlan.source(self) -> Text {
-  slacks = @slacks.map(ms => "\"{ms}ms\"").join(", ")
-  intervals = @intervals.map(ms => "\"{ms}ms\"").join(", ")
-  "\{\"slacks\": [{slacks}], \"intervals\": [{intervals}], \"wakeups\": {@wakeups}}"
-}
-
-// A freeze of the probes with one of the plan's slacks, or of all if it has no such slack.
-data DrawnFreeze { slack: Wakeups, at: Millis, length: Millis }
-
-fn DrawnFreeze.of(self, drawn: DrawnPlan) -> Freeze {
-  slack = drawn.slacks.get(@slack - 1).map(ms => ms * 1_000_000)
-  Freeze { slack, at: 4ms * @at, length: 4ms * @length }
-}
-
-fn naps_by_probe() -> List<List<Nap>> { Machine.naps.group_by(nap => nap.pid).values() }
+pub const uneven_plan = `{"slacks": ["20ms"], "intervals": ["1ms"]}`
 
 // The words of the report's row for this slack.
-fn slack_row(runner: HostProcess, slack: Str) -> List<Text> {
+pub fn slack_row(runner: HostProcess, slack: Str) -> List<Text> {
   rows = runner.stdout().lines().map(line => line.words().map(word => copy word))
   copy (rows.first_where(row => row.first() == slack) else panic("no row for {slack}"))
 }
 
-test "the baseline sleeps just as long as any probe with slack" (
-  drawn: DrawnPlan,
-  freeze: DrawnFreeze,
-) with scenarios {
-  set_time_limit(120s)
-  Machine.freezes = [freeze.of(drawn)]
-  with_timed_sweep(drawn.source(), runner => {
-    expect runner.wait_for_exit(1m) is some(0 | 1)
-    over = Machine.naps.filter(nap => nap.slack > 1).map(nap => nap.ends).max() else 0s
-    for naps in naps_by_probe() {
-      last = naps[naps.size - 1]
-      if last.slack > 1 {
-        expect naps.size == drawn.wakeups
-      } else {
-        expect every at in 1..naps.size { naps[at].began == naps[at - 1].ends }
-        expect naps[0].began == 0s and last.ends >= over
-        expect naps.size == drawn.wakeups or (naps.size > drawn.wakeups and last.began <= over)
-      }
-    }
-
-    // Every one of the baseline's wakeups counts.
-    overshoots = Machine.naps
-      .filter(nap => nap.slack == 1)
-      .map(nap => (nap.ends - nap.began - nap.interval).micros() * 1000)
-    delay = overshoots.max() else panic("there's always a baseline")
-    row = slack_row(runner, "1")
-    expect [row[2], row[6]] == ["{overshoots.size}", "{delay}"]
-    expect runner.stdout().contains("\nBaseline delay: {delay} ns")
-  })
-}
-
-fn wakeups_with(runner: HostProcess, slack: Str) -> Text { copy slack_row(runner, slack)[2] }
-
-test "the baseline has as many wakeups as fill the sweep" with scenarios {
-  // The other probe is done at 99 × 22 = 2178 ms, in the baseline's 436th sleep.
-  with_timed_sweep(`{"slacks": ["17ms"], "intervals": ["5ms"], "wakeups": 99}`, runner => {
-    expect runner.wait_for_exit(1m) == 0
-    expect [wakeups_with(runner, "1"), wakeups_with(runner, "17000000")] == ["436", "99"]
-  })
-}
-
-test "with no slack to try, the baseline takes just its planned wakeups" with scenarios {
-  with_timed_sweep(`{"slacks": [], "intervals": ["1ms", "20ms"], "wakeups": 10}`, runner => {
-    expect runner.wait_for_exit(1m) == 0 and wakeups_with(runner, "1") == "20"
-  })
-}
-
-test "the baseline doesn't wait for a probe whose slack was refused" with scenarios {
-  SlackEntry.denied = [20_000_000]
-  with_timed_sweep(uneven_plan, runner => {
-    expect runner.wait_for_exit(1m) == 3 and wakeups_with(runner, "1") == "100"
-  })
-}
-
-test "two sweeps at once each stop their own baseline" with scenarios {
-  with_timed_sweep(`{"slacks": ["17ms"], "intervals": ["5ms"], "wakeups": 99}`, first => {
-    _ = tasks.sleep(1s)
-    second = start_command("run plan.json")
-    for runner in [first, second] {
-      expect runner.wait_for_exit(1m) == 0 and wakeups_with(runner, "1") == "436"
-    }
-  })
-}
-
-test "without its lock, the baseline fails and the rest are measured" with scenarios {
-  with_plan(`{"slacks": ["2us"], "intervals": ["1ms"]}`, () => {
-    io.remove("/proc/version")
-    runner = start_command("run plan.json")
-    reason = `"/proc/version": no such file or folder`
-    expect runner.wait_for_exit(1m) == 3
-    expect outcomes(runner) == ["failed: it exited with code 1: probe: {reason}", "measured"]
-    expect runner.stderr().starts_with("warn: the baseline won't be measured")
-  })
-}
-
-// Another program's lock on all of /proc/version, which lasts until the result is dropped.
-fn lock_version(mode: system.Lock) -> io.File {
-  file = io.open_to_write("/proc/version")
-  _ = Disk.lock(file.handle, 0, 1 << 61, mode)
-  file
-}
-
-const lock_reason = "another program has locked /proc/version"
-
-test "a probe that another program's lock costs its measurement says so" with scenarios {
-  (mode, outcome) = each((system.Lock.shared, "killed"), (:exclusive, "failed"))
-  with_timed_plan(`{"slacks": ["50us"], "intervals": ["20ms"], "wakeups": 5}`, () => {
-    _lock = lock_version(mode)
-    runner = start_command("run plan.json")
-    expect runner.wait_for_exit(1m) == 3
-    expect outcomes(runner) == ["{outcome}: {lock_reason}", "measured"]
-  })
-}
-
-// These count from 50 ms before the runner starts, in steps of 100 ms.
-type Steps = Int where 0 <= it <= 25
-data DrawnLock { is_shared: Bool, from: Steps, length: Steps }
-
-test "whenever a lock comes and goes, a baseline probe lasts the sweep or blames it" (
-  lock: DrawnLock,
-) with scenarios {
-  set_time_limit(120s)
-  source = `{"slacks": ["500ms"], "intervals": ["30ms", "410ms"], "wakeups": 1, "timeout": "1s"}`
-  with_timed_plan(source, () => {
-    (runner, _) = tasks.all(
-      () => {
-        _ = tasks.sleep(50ms)
-        start_command("run plan.json")
-      },
-      () => {
-        _ = tasks.sleep(100ms * lock.from)
-        _held = lock_version(if lock.is_shared { :shared } else { :exclusive })
-        _ = tasks.sleep(100ms * lock.length)
-      },
-    )
-
-    expect runner.wait_for_exit(1m) is not none
-    for row, outcome in outcomes(runner) {
-      is_baseline = row % 2 == 0
-      expect outcome == "measured" or (is_baseline and outcome.ends_with(lock_reason))
-      if is_baseline and outcome == "measured" {
-        interval = [30ms, 410ms][row / 2]
-        expect Machine.naps.any(nap => {
-          nap.slack == 1 and nap.interval == interval and nap.ends >= 910ms
-        })
-      }
-    }
-  })
-}
-
-test "a lock isn't blamed for a probe that was frozen" with scenarios {
-  // The first is frozen in its planned sleeps, and the second's time runs out long after the lock.
-  (frozen_at, locked_for) = each((50ms, 1m), (3s, 4s))
-  Machine.freezes = [Freeze { slack: 1, at: frozen_at, length: for_good }]
-  with_timed_sweep(`{"slacks": ["20ms"], "intervals": ["1ms"], "timeout": "5s"}`, runner => {
-    lock = lock_version(:shared)
-    _ = runner.wait_for_exit(locked_for)
-    _ = take lock
-    expect runner.wait_for_exit(1m) == 3
-    expect outcomes(runner) == ["killed: at its timeout of 5s", "measured"]
-  })
-}
-
-test "extra sleeps never get a baseline probe killed" with scenarios {
-  source = `{"slacks": ["1h"], "intervals": ["1ms"], "wakeups": 10, "timeout": "1s"}`
-  with_timed_sweep(source, runner => {
-    expect runner.wait_for_exit(1200ms) == 3
-    expect outcomes(runner) == ["measured", "killed: at its timeout of 1s"]
-    expect wakeups_with(runner, "1").to_int() is some(1001..=1100)
-  })
-}
-
-test "a baseline probe that's due to stop has its timeout again, and no more" with scenarios {
-  Machine.freezes = [Freeze { slack: 1, at: 1s, length: for_good }]
-  with_timed_sweep(`{"slacks": ["20ms"], "intervals": ["1ms"], "timeout": "5s"}`, runner => {
-    expect runner.wait_for_exit(2100ms + 5s) is none
-    expect runner.wait_for_exit(200ms) == 3
-    expect outcomes(runner) == ["killed: at its timeout of 5s", "measured"]
-    expect runner.stdout().contains("\nBaseline delay: unknown")
-      and wakeups_with(runner, "1") == "0"
-  })
-}
-
-test "a probe that's frozen in any sleep is killed when it's due, and no other is" with scenarios {
-  (victim, nth) = (each(0..4), each(1..=4))
-  (slack, interval) = ([1, 200_000_000][victim % 2], [170ms, 700ms][victim / 2])
-  if slack > 1 and nth > 3 { return }
-
-  at = (interval + slack / 1_000_000 * 1ms) * nth
-  Machine.freezes = [Freeze { slack, interval, at, length: for_good }]
-  source = `{"slacks": ["200ms"], "intervals": ["170ms", "700ms"], "wakeups": 3, "timeout": "5s"}`
-  with_timed_sweep(source, runner => {
-    // A fourth sleep is an extra one, and the probes with slack are done at 3 × 900 ms.
-    due = if nth <= 3 { 5s } else { 2700ms + 5s }
-    expect alive_after(due) == [true, true, true, true]
-    expect not alive_after(200ms)[victim]
-    expect runner.wait_for_exit(700ms) == 3
-    for row, outcome in outcomes(runner) {
-      expect outcome == if row == victim { "killed: at its timeout of 5s" } else { "measured" }
-    }
-  })
-}
-
-test "a baseline probe's planned sleeps have just one timeout, even with no slack" with scenarios {
-  Machine.freezes = [Freeze { interval: 1ms, at: 50ms, length: for_good }]
-  with_timed_sweep(`{"slacks": [], "intervals": ["1ms", "200ms"]}`, runner => {
-    expect alive_after(10_400ms) == [true, true]
-    expect alive_after(200ms) == [false, true]
-    expect runner.wait_for_exit(10s) == 3
-    expect outcomes(runner) == ["killed: at its timeout of 10.4002s", "measured"]
-  })
-}
-
-test "a baseline probe's time to stop doesn't wait for another's planned sleeps" with scenarios {
-  Machine.freezes = [
-    Freeze { slack: 1, interval: 170ms, at: 1s, length: for_good },
-    Freeze { slack: 1, interval: 700ms, at: 2s, length: 2s },
-  ]
-  source = `{"slacks": ["200ms"], "intervals": ["170ms", "700ms"], "wakeups": 3, "timeout": "5s"}`
-  with_timed_sweep(source, runner => {
-    expect runner.wait_for_exit(2700ms + 5s) is none and runner.wait_for_exit(200ms) == 3
-    expect outcomes(runner) == ["killed: at its timeout of 5s", "measured", "measured", "measured"]
-  })
-}
-
-test "a baseline probe whose planned sleeps end at once has its time to stop too" with scenarios {
-  Machine.freezes = [Freeze { slack: 1, at: 1s, length: 1s }]
-  source = `{"slacks": ["1h"], "intervals": ["1ms"], "wakeups": 1, "timeout": "1s"}`
-  with_timed_sweep(source, runner => {
-    expect runner.wait_for_exit(1m) == 3
-    expect outcomes(runner) == ["measured", "killed: at its timeout of 1s"]
-  })
-}
+pub fn wakeups_with(runner: HostProcess, slack: Str) -> Text { copy slack_row(runner, slack)[2] }
 
 // This machine has no probe program and no /proc, which reading a saved sweep doesn't need.
 fn with_files(files: [(Str, [u8])], scene: fn()) { scenarios.run(main, false, files: files, scene) }
@@ -1166,20 +771,7 @@ test "a time that no plan could have as an interval is refused by the option's n
   })
 }
 
-const needs_unit = "needs a number and a unit, which is ns, us, ms, s, m or h"
-
-test "a time in a plan that has no unit is refused with a list of them" with scenarios {
-  (fields, place) = each(
-    (`"slacks": ["20"], "intervals": ["1ms"]`, "slacks[0]"),
-    (`"slacks": ["50us"], "intervals": ["20"]`, "intervals[0]"),
-    (`"slacks": ["50us"], "intervals": ["1ms"], "timeout": "20"`, "timeout"),
-  )
-
-  with_sweep("\{{fields}}", ran => {
-    stderr = "slack-sweep: bad plan: \"{place}\": {needs_unit}\n"
-    expect ran == CommandResult { exit_code: 2, stderr }
-  })
-}
+pub const needs_unit = "needs a number and a unit, which is ns, us, ms, s, m or h"
 
 test "an interval to show that has no unit is refused with a list of them" with scenarios {
   with_files([("sweep.json", two_intervals)], () => {
