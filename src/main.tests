@@ -8,12 +8,12 @@
 //
 // A test that only reads saved sweeps needs neither, and uses with_files.
 import sim
-import system { Disk }
 import tasks
 import server/scenarios { CommandResult, HostProcess, read_file, run_command, start_command }
 import ./scenarios/fake_kernel { FakeKernel, Kernel, Meddling, probe_main, scheduling_delay }
 import ./scenarios/fake_machine { FakeMachine, Freeze, Machine, Nap, for_good, timed_probe_main }
 import ./fakes { FakeEntries, Meddler }
+import ./scenarios/samples { other_sweep, small_sweep, two_intervals }
 import ./slack { SlackEntry }
 
 with SlackEntry, Meddler = FakeEntries {}, Kernel = FakeKernel {}, Machine = FakeMachine {}
@@ -21,7 +21,7 @@ with SlackEntry, Meddler = FakeEntries {}, Kernel = FakeKernel {}, Machine = Fak
 pub const plan_text = `{"slacks": ["2us", "1ms"], "intervals": ["1ms", "5ms"], "wakeups": 2}`
 
 // Runs the scene on a machine that has this runner, this probe program and this plan.json.
-fn with_runner(
+pub fn with_runner(
   runner: concurrent fn() -> u8,
   source: Str,
   probe: concurrent fn(Str) -> u8,
@@ -31,6 +31,9 @@ fn with_runner(
   files: List<(Str, [u8])> = [("plan.json", source), ("/proc/version", "Linux")]
   scenarios.run(runner, false, settings: env, files: files, other_programs: probe, scene)
 }
+
+// For a test that wraps the runner in a provider of its own.
+pub fn runner_main() -> u8 { main() }
 
 pub fn with_plan(source: Str, scene: fn()) { with_runner(main, source, probe_main, scene) }
 
@@ -74,193 +77,14 @@ pub fn slack_row(runner: HostProcess, slack: Str) -> List<Text> {
 pub fn wakeups_with(runner: HostProcess, slack: Str) -> Text { copy slack_row(runner, slack)[2] }
 
 // This machine has no probe program and no /proc, which reading a saved sweep doesn't need.
-fn with_files(files: [(Str, [u8])], scene: fn()) { scenarios.run(main, false, files: files, scene) }
+pub fn with_files(files: [(Str, [u8])], scene: fn()) {
+  scenarios.run(main, false, files: files, scene)
+}
 
-fn expect_refused(command: Str, names: [Str]) {
+pub fn expect_refused(command: Str, names: [Str]) {
   ran = run_command(command)
   expect ran.exit_code == 2 and ran.stdout == ""
   for name in names { expect ran.stderr.contains(name) }
-}
-
-const small_sweep = `
-  {"probes": [
-   {"pid": 11, "slack_ns": 1, "interval_ns": 1000000, "sleeps": [[5000000000, 5001020000]]},
-   {"pid": 12, "slack_ns": 50000, "interval_ns": 1000000, "sleeps": [[5000000000, 5001095000]]}]}
-  `
-
-test "a saved sweep is reported to the nanosecond, with times past 2^53" with scenarios {
-  sweep = `
-    {"probes": [
-     {"pid": 71, "slack_ns": 1, "interval_ns": 1000000,
-      "sleeps": [[9007199254740993, 9007199255770993], [9007199255771193, 9007199256791193],
-      [9007199256791393, 9007199257816393], [9007199257816593, 9007199258856593]]},
-     {"pid": 72, "slack_ns": 50000, "interval_ns": 1000000,
-      "sleeps": [[9007199254740993, 9007199255830993], [9007199255831193, 9007199256921194],
-      [9007199256921394, 9007199257921389]]}]}
-    `
-  stdout = """
-    Probes: 2 measured, 0 failed, 0 killed
-    Baseline delay: 40000 ns, the largest overshoot with no slack (1 ns)
-    Late wakeups: 1
-
-    Overshoot by slack
-    slack_ns  probes  wakeups  min_ns  median_ns  p99_ns  max_ns  late
-           1     1/1        4   20000      25000   40000   40000     0
-       50000     1/1        3      -5      90000   90001   90001     1
-
-    Late wakeups
-    probe  slack_ns  interval_ns  wakeup  overshoot_ns  excess_ns
-        2     50000      1000000       2         90001          1
-
-    Probes
-    probe  pid  slack_ns  interval_ns  outcome
-        1   71         1      1000000  measured
-        2   72     50000      1000000  measured
-
-    """
-
-  with_files([("sweep.json", sweep)], () => {
-    expect run_command("report sweep.json") == CommandResult { exit_code: 1, stdout }
-  })
-}
-
-test "a saved sweep with no baseline is reported as incomplete" with scenarios {
-  sweep = `
-    {"probes": [
-     {"pid": null, "slack_ns": 1, "interval_ns": 1000000, "failed": "it couldn't be started"},
-     {"pid": 72, "slack_ns": 50000, "interval_ns": 1000000, "sleeps": [[5000000000, 5001060000],
-      [5001060200, 5011060200]]},
-     {"pid": 73, "slack_ns": 3600000000000, "interval_ns": 1000000,
-      "killed": "at its timeout of 1s"}]}
-    `
-  stdout = """
-    Probes: 1 measured, 1 failed, 1 killed
-    Baseline delay: unknown, since no probe without slack was measured
-    Late wakeups: unknown
-
-    Overshoot by slack
-         slack_ns  probes  wakeups  min_ns  median_ns   p99_ns   max_ns  late
-                1     0/1        0       -          -        -        -     -
-            50000     1/1        2   60000      60000  9000000  9000000     -
-    3600000000000     0/1        0       -          -        -        -     -
-
-    Probes
-    probe  pid       slack_ns  interval_ns  outcome
-        1    -              1      1000000  failed: it couldn't be started
-        2   72          50000      1000000  measured
-        3   73  3600000000000      1000000  killed: at its timeout of 1s
-
-    """
-
-  with_files([("sweep.json", sweep)], () => {
-    expect run_command("report sweep.json") == CommandResult { exit_code: 3, stdout }
-  })
-}
-
-test "a sweep that's cut short or can't be read is refused by name" with scenarios {
-  cut = small_sweep.cut_text(",\n").0 + "\n"
-  with_files([("cut.json", cut), ("folder/a.json", small_sweep)], () => {
-    name = each("cut.json", "missing.json", "folder")
-    expect_refused("report {name}", [name])
-  })
-}
-
-const saving = "run plan.json --save sweep.json"
-
-test "a saved sweep gives the report and the verdict that its run did" with scenarios {
-  (faulty, denied, code) = each((0, 0, 0), (2000, 0, 1), (0, 2000, 3), (0, 1, 3))
-  (Kernel.faulty, SlackEntry.denied) = (faulty, [denied])
-  with_plan(plan_text, () => {
-    ran = run_command(saving)
-    expect ran.exit_code == code and ran.stdout.starts_with("Probes: ")
-    expect run_command("report sweep.json") == CommandResult { exit_code: code, stdout: ran.stdout }
-    expect io.list_names(".").filter(name => name.contains("sweep")) == ["sweep.json"]
-  })
-}
-
-test "extra wakeups and killed probes are saved too" with scenarios {
-  source = `{"slacks": ["1h"], "intervals": ["100ms"], "wakeups": 2, "timeout": "1s"}`
-  with_timed_sweep(source, saving, runner => {
-    expect runner.wait_for_exit(1m) == 3 and wakeups_with(runner, "1") == "11"
-    expect scenarios.holds(read_file("sweep.json"), `"killed":"at its timeout of 1s"`)
-    expect run_command("report sweep.json").stdout == runner.stdout()
-  })
-}
-
-test "a sweep is saved even if its report is lost" with scenarios {
-  with_timed_sweep(plan_text, saving, runner => {
-    runner.close_output()
-    expect runner.wait_for_exit(1m) == 4
-    expect run_command("report sweep.json").stdout.starts_with("Probes: 6 measured")
-  })
-}
-
-test "a file that exists or can't be created launches nothing" with scenarios {
-  with_plan(`{"slacks": ["50us"], "intervals": ["1h"]}`, () => {
-    scenarios.write_file("old.json", small_sweep)
-    name = each("old.json", "plan.json", "missing/new.json", "old.json/new.json", "/proc")
-    expect_refused("run plan.json --save {name}", [name])
-    expect SlackEntry.write never called
-    expect read_file("old.json") == small_sweep
-  })
-}
-
-test "a save that fails says why, and the report is still printed" with scenarios {
-  with_timed_sweep(uneven_plan, saving, runner => {
-    _ = tasks.sleep(1s)
-    scenarios.main_host().edit_disk(disk => disk.free_bytes = 100)
-    expect runner.wait_for_exit(1m) == 4 and outcomes(runner) == ["measured", "measured"]
-    expect runner.stderr().contains(`the sweep couldn't be saved: "sweep.json"`)
-    expect io.list_names(".").all(name => not name.contains("sweep"))
-  })
-}
-
-// The runner runs out of memory as it writes a file.
-data NoMemory {}
-
-NoMemory is Disk {
-  forward open, open_like, open_to_change, open_above, save_target, draft, draft_in_turn, draft_like
-  forward create_to_replace, publish, copy_range, read_at, read_at_yielding, sync, sync_yielding
-  forward resize, reserve, truncate_and_reopen, size, stat_file, lock, is_locked, sync_parent
-  forward unlink, keep_open, free_space, close, real_path
-  fn write_at(self, _f: system.OpenFile, _at: Int, _data: [u8]) -> Disk.write_at { out_of_memory() }
-}
-
-fn main_without_memory() -> u8 {
-  with Disk = NoMemory {} { main() }
-}
-
-test "a save that runs out of memory says so, and the report is still printed" with scenarios {
-  sim.allow_panics(1)
-  with_runner(main_without_memory, plan_text, probe_main, () => {
-    ran = run_command(saving)
-    expect ran.exit_code == 4 and ran.stdout.starts_with("Probes: 6 measured")
-    expect ran.stderr.contains("the sweep couldn't be saved") and ran.stderr.contains("memory")
-    expect read_file("sweep.json") is none
-  })
-}
-
-test "of two sweeps that are saved under one name, the first to end keeps it" with scenarios {
-  with_timed_sweep(uneven_plan, saving, first => {
-    _ = tasks.sleep(1s)
-    expect read_file("sweep.json") is none
-    second = start_command(saving)
-    expect first.wait_for_exit(1m) == 0 and second.wait_for_exit(1m) == 4
-    expect outcomes(second) == ["measured", "measured"] and second.stderr().contains("exists")
-    expect run_command("report sweep.json").stdout == first.stdout()
-  })
-}
-
-test "whatever befalls the runner or its disk, the file is whole or missing" with scenarios {
-  set_time_limit(120s)
-  with_plan(`{"slacks": [], "intervals": ["1ms"], "wakeups": 2}`, () => {
-    ran = simulate(() => run_command(saving))
-    if read_file("sweep.json") is some(text) {
-      expect saved.decode(text).size == 1
-    } else {
-      expect ran.exit_code is not 0 | 1 | 3
-    }
-  })
 }
 
 test "sweeps with different baseline delays are combined" with scenarios {
@@ -390,9 +214,6 @@ test "a pair that fewer than two sweeps judge is unknown" with scenarios {
     expect run_command("combine c.json a.json b.json") == CommandResult { exit_code: 3, stdout }
   })
 }
-
-const other_sweep =
-  small_sweep.replace("5001020000", "5001020001").replace("5001095000", "5001095001")
 
 test "two sweeps with the same values are refused, naming both" with scenarios {
   copied = `
@@ -578,230 +399,7 @@ test "a faulty slack is late in every saved sweep" with scenarios {
   })
 }
 
-const two_intervals = `
-  {"probes": [
-   {"pid": 71, "slack_ns": 1, "interval_ns": 1000000,
-    "sleeps": [[5000000000, 5001020000], [5001020200, 5002060200], [5002060400, 5003085400],
-    [5003085600, 5004106600], [5004106800, 5005128800], [5005129000, 5006152000]]},
-   {"pid": 72, "slack_ns": 50000, "interval_ns": 1000000,
-    "sleeps": [[5000000000, 5001070000], [5001070200, 5002130200], [5002130400, 5003220400]]},
-   {"pid": 73, "slack_ns": 1, "interval_ns": 20000000,
-    "sleeps": [[5000000000, 5020035000], [5020035200, 5040075200], [5040075400, 5060113400]]},
-   {"pid": 74, "slack_ns": 50000, "interval_ns": 20000000,
-    "sleeps": [[5000000000, 5020088000], [5020088200, 5040183200], [5040183400, 5060273400]]}]}
-  `
-
-fn expect_interval(sweep: Str, time: Str, exit_code: Int, stdout: Str) {
-  with_files([("sweep.json", sweep)], () => {
-    ran = run_command("report sweep.json --interval {time}")
-    expect ran == CommandResult { exit_code, stdout }
-  })
-}
-
-test "one interval is shown under its probes' own numbers, however it's written" with scenarios {
-  stdout = """
-    Interval: 20000000 ns, 2 of 4 probes
-    Probes: 2 measured, 0 failed, 0 killed
-    Baseline delay: 40000 ns, the largest overshoot with no slack (1 ns)
-    Late wakeups: 1
-
-    Overshoot by slack
-    slack_ns  probes  wakeups  min_ns  median_ns  p99_ns  max_ns  late
-           1     1/1        3   35000      38000   40000   40000     0
-       50000     1/1        3   88000      90000   95000   95000     1
-
-    Late wakeups
-    probe  slack_ns  interval_ns  wakeup  overshoot_ns  excess_ns
-        4     50000     20000000       2         95000       5000
-
-    Probes
-    probe  pid  slack_ns  interval_ns  outcome
-        3   73         1     20000000  measured
-        4   74     50000     20000000  measured
-
-    """
-
-  expect_interval(two_intervals, each("20ms", "20000us", "0.02s", "19ms1000000.9ns"), 1, stdout)
-}
-
-test "a late wakeup at another interval isn't shown or counted" with scenarios {
-  stdout = """
-    Interval: 1000000 ns, 2 of 4 probes
-    Probes: 2 measured, 0 failed, 0 killed
-    Baseline delay: 40000 ns, the largest overshoot with no slack (1 ns)
-    Late wakeups: 0
-
-    Overshoot by slack
-    slack_ns  probes  wakeups  min_ns  median_ns  p99_ns  max_ns  late
-           1     1/1        6   20000      22000   40000   40000     0
-       50000     1/1        3   60000      70000   90000   90000     0
-
-    Probes
-    probe  pid  slack_ns  interval_ns  outcome
-        1   71         1      1000000  measured
-        2   72     50000      1000000  measured
-
-    """
-
-  expect_interval(two_intervals, "1000us", 0, stdout)
-}
-
-test "a probe that failed at another interval doesn't make the report incomplete" with scenarios {
-  sweep = `
-    {"probes": [
-     {"pid": 81, "slack_ns": 1, "interval_ns": 1000000,
-      "sleeps": [[5000000000, 5001010000], [5001010200, 5002022200], [5002022400, 5003033400],
-      [5003033600, 5004046600]]},
-     {"pid": null, "slack_ns": 50000, "interval_ns": 1000000, "failed": "it couldn't be started"},
-     {"pid": 83, "slack_ns": 1000000, "interval_ns": 1000000,
-      "sleeps": [[5000000000, 5001500000], [5001500200, 5004500200]]},
-     {"pid": 84, "slack_ns": 1, "interval_ns": 20000000,
-      "sleeps": [[5000000000, 5020030000], [5020030200, 5040075200]]},
-     {"pid": 85, "slack_ns": 50000, "interval_ns": 20000000,
-      "sleeps": [[5000000000, 5020080000], [5020080200, 5040175200]]},
-     {"pid": 86, "slack_ns": 1000000, "interval_ns": 20000000,
-      "sleeps": [[5000000000, 5020900000], [5020900200, 5041930200]]}]}
-    `
-  stdout = """
-    Interval: 20000000 ns, 3 of 6 probes
-    Probes: 3 measured, 0 failed, 0 killed
-    Baseline delay: 45000 ns, the largest overshoot with no slack (1 ns)
-    Late wakeups: 0
-
-    Overshoot by slack
-    slack_ns  probes  wakeups  min_ns  median_ns   p99_ns   max_ns  late
-           1     1/1        2   30000      30000    45000    45000     0
-       50000     1/1        2   80000      80000    95000    95000     0
-     1000000     1/1        2  900000     900000  1030000  1030000     0
-
-    Probes
-    probe  pid  slack_ns  interval_ns  outcome
-        4   84         1     20000000  measured
-        5   85     50000     20000000  measured
-        6   86   1000000     20000000  measured
-
-    """
-
-  expect_interval(sweep, "20ms", 0, stdout)
-}
-
-test "a killed probe that's shown makes the report incomplete" with scenarios {
-  sweep = `
-    {"probes": [
-     {"pid": 91, "slack_ns": 1, "interval_ns": 500000,
-      "sleeps": [[5000000000, 5000515000], [5000515200, 5001033200]]},
-     {"pid": 92, "slack_ns": 1000000, "interval_ns": 500000, "killed": "at its timeout of 10s"},
-     {"pid": 93, "slack_ns": 1, "interval_ns": 2000000,
-      "sleeps": [[5000000000, 5002009000], [5002009200, 5004020200]]},
-     {"pid": 94, "slack_ns": 1000000, "interval_ns": 2000000,
-      "sleeps": [[5000000000, 5002700000], [5002700200, 5005500200]]}]}
-    `
-  stdout = """
-    Interval: 500000 ns, 2 of 4 probes
-    Probes: 1 measured, 0 failed, 1 killed
-    Baseline delay: 18000 ns, the largest overshoot with no slack (1 ns)
-    Late wakeups: 0
-
-    Overshoot by slack
-    slack_ns  probes  wakeups  min_ns  median_ns  p99_ns  max_ns  late
-           1     1/1        2   15000      15000   18000   18000     0
-     1000000     0/1        0       -          -       -       -     -
-
-    Probes
-    probe  pid  slack_ns  interval_ns  outcome
-        1   91         1       500000  measured
-        2   92   1000000       500000  killed: at its timeout of 10s
-
-    """
-
-  expect_interval(sweep, "500us", 3, stdout)
-}
-
-test "a sweep's only interval is named too" with scenarios {
-  sweep = `
-    {"probes": [
-     {"pid": 61, "slack_ns": 1, "interval_ns": 1000000,
-      "sleeps": [[5000000000, 5001005000], [5001005200, 5002012200]]},
-     {"pid": 62, "slack_ns": 50000, "interval_ns": 1000000,
-      "sleeps": [[5000000000, 5001052000], [5001052200, 5002109200]]}]}
-    `
-  stdout = """
-    Interval: 1000000 ns, 2 of 2 probes
-    Probes: 2 measured, 0 failed, 0 killed
-    Baseline delay: 7000 ns, the largest overshoot with no slack (1 ns)
-    Late wakeups: 0
-
-    Overshoot by slack
-    slack_ns  probes  wakeups  min_ns  median_ns  p99_ns  max_ns  late
-           1     1/1        2    5000       5000    7000    7000     0
-       50000     1/1        2   52000      52000   57000   57000     0
-
-    Probes
-    probe  pid  slack_ns  interval_ns  outcome
-        1   61         1      1000000  measured
-        2   62     50000      1000000  measured
-
-    """
-
-  expect_interval(sweep, "1ms", 0, stdout)
-}
-
-test "an interval that no probe has is refused, with a list of those that it has" with scenarios {
-  sweep = `
-    {"probes": [
-     {"pid": 1, "slack_ns": 1, "interval_ns": 100000, "sleeps": [[0, 100000]]},
-     {"pid": 2, "slack_ns": 1, "interval_ns": 9000, "killed": "at its timeout of 1s"},
-     {"pid": 3, "slack_ns": 5, "interval_ns": 100000, "sleeps": [[0, 100000]]},
-     {"pid": 4, "slack_ns": 5, "interval_ns": 20000, "sleeps": [[0, 20000]]}]}
-    `
-
-  with_files([("sweep.json", two_intervals), ("mixed.json", sweep)], () => {
-    (name, listed) =
-      each(("sweep.json", "1000000, 20000000"), ("mixed.json", "9000, 20000, 100000"))
-    stderr = "slack-sweep: no probe in {name} has an interval of 5000000 ns. It has {listed} ns\n"
-    expect run_command("report {name} --interval 5ms") == CommandResult { exit_code: 2, stderr }
-  })
-}
-
-test "a time that no plan could have as an interval is refused by the option's name"
-    with scenarios {
-  time = each("20", "soon", "0", "-20ms", "999ns", "1500ns", "1000000000000001us", "9999999h", "")
-  with_files([("sweep.json", two_intervals)], () => {
-    expect_refused("report sweep.json --interval {time}", ["--interval"])
-  })
-}
-
 pub const needs_unit = "needs a number and a unit, which is ns, us, ms, s, m or h"
-
-test "an interval to show that has no unit is refused with a list of them" with scenarios {
-  with_files([("sweep.json", two_intervals)], () => {
-    expect_refused("report sweep.json --interval 20", ["--interval", needs_unit])
-  })
-}
-
-test "a saved interval is refused unless it's in whole microseconds, and says so" with scenarios {
-  sweep = `{"probes": [{"pid": 71, "slack_ns": 1, "interval_ns": 1500, "sleeps": [[5000, 6800]]}]}`
-  with_files([("sweep.json", sweep)], () => {
-    complaint = `"probes[0].interval_ns": must be a whole number of microseconds`
-    expect_refused("report sweep.json", ["sweep.json", complaint])
-  })
-}
-
-test "the shortest and the longest interval can be shown" with scenarios {
-  (time, nanos) = each(("1us", "1000"), ("1000000000s", "1000000000000000000"))
-  with_files([("a.json", small_sweep.replace(": 1000000,", ": {nanos},"))], () => {
-    ran = run_command("report --interval={time} a.json")
-    expect ran.stdout.starts_with("Interval: {nanos} ns, 2 of 2 probes\n")
-  })
-}
-
-test "a file is refused even for a mistake in a probe that wouldn't be shown" with scenarios {
-  with_files([("bad.json", two_intervals.replace("5001020000", "4001020000"))], () => {
-    name = each("bad.json", "missing.json")
-    expect_refused("report {name} --interval 20ms", [name])
-    expect run_command("report {name} --interval 20ms") == run_command("report {name}")
-  })
-}
 
 test "run and combine don't take an interval" with scenarios {
   with_plan(plan_text, () => {
