@@ -1,7 +1,7 @@
 // `report --interval`: the report of one interval, and the times that it refuses.
 import server/scenarios { CommandResult, run_command }
-import /src/main { expect_refused, needs_unit, with_files }
-import ./samples { small_sweep, two_intervals }
+import /src/main { expect_refused, with_files }
+import ./samples { needs_unit, small_sweep, two_intervals }
 
 fn expect_interval(sweep: Str, time: Str, exit_code: Int, stdout: Str) {
   with_files([("sweep.json", sweep)], () => {

@@ -1,10 +1,11 @@
 // `run`: the slacks that it grants, the wakeups that it flags, and the plans that it refuses.
 import server/scenarios { CommandResult, run_command, start_command }
 import /src/fakes { FakeEntries, Meddler }
-import /src/main { needs_unit, plan_text, with_plan, with_sweep }
+import /src/main { with_plan, with_sweep }
 import /src/slack { SlackEntry }
 import /src/units { Slack }
 import ./fake_kernel { FakeKernel, Kernel, Meddling, scheduling_delay }
+import ./samples { needs_unit, plan_text }
 
 with SlackEntry, Meddler = FakeEntries {}, Kernel = FakeKernel {}
 

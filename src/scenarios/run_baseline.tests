@@ -2,9 +2,10 @@
 import tasks
 import server/scenarios { start_command }
 import /src/fakes { FakeEntries, Meddler }
-import /src/main { slack_row, uneven_plan, wakeups_with, with_timed_sweep }
+import /src/main { slack_row, wakeups_with, with_timed_sweep }
 import /src/slack { SlackEntry }
 import ./fake_machine { FakeMachine, Freeze, Machine, Nap }
+import ./samples { uneven_plan }
 
 with SlackEntry, Meddler = FakeEntries {}, Machine = FakeMachine {}
 

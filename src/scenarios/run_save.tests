@@ -6,14 +6,13 @@ import tasks
 import server/scenarios { CommandResult, read_file, run_command, start_command }
 import /src/fakes { FakeEntries, Meddler }
 import /src/main {
-  expect_refused, outcomes, plan_text, runner_main, uneven_plan, wakeups_with, with_plan,
-  with_runner, with_timed_sweep,
+  expect_refused, outcomes, runner_main, wakeups_with, with_plan, with_runner, with_timed_sweep,
 }
 import /src/saved
 import /src/slack { SlackEntry }
 import ./fake_kernel { FakeKernel, Kernel, probe_main }
 import ./fake_machine { FakeMachine, Machine }
-import ./samples { small_sweep }
+import ./samples { plan_text, small_sweep, uneven_plan }
 
 with SlackEntry, Meddler = FakeEntries {}, Kernel = FakeKernel {}, Machine = FakeMachine {}
 

@@ -1,4 +1,10 @@
-// Saved sweeps that the tests of several commands read.
+// The plans, saved sweeps and messages that several files of tests share.
+
+pub const plan_text = `{"slacks": ["2us", "1ms"], "intervals": ["1ms", "5ms"], "wakeups": 2}`
+
+pub const uneven_plan = `{"slacks": ["20ms"], "intervals": ["1ms"]}`
+
+pub const needs_unit = "needs a number and a unit, which is ns, us, ms, s, m or h"
 
 pub const small_sweep = `
   {"probes": [
