@@ -156,3 +156,13 @@ test "one bad file among good ones is refused, and so is one sweep alone" with s
     expect_refused(each("combine a.json", "combine", "report", "report a.json b.json"), ["--help"])
   })
 }
+
+test "one sweep alone is refused with how many it takes" with scenarios {
+  sweep = `
+    {"probes": [
+     {"pid": 71, "slack_ns": 1, "interval_ns": 1000000, "sleeps": [[5000000000, 5001020000]]},
+     {"pid": 72, "slack_ns": 50000, "interval_ns": 1000000, "sleeps": [[5000000000, 5001060000]]}]}
+    `
+
+  with_files([("a.json", sweep)], () => expect_refused("combine a.json", ["two or more sweeps"]))
+}

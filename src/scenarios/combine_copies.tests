@@ -20,6 +20,20 @@ test "two sweeps with the same values are refused, naming both" with scenarios {
   })
 }
 
+test "two sweeps with the same values are refused, even if nothing was measured" with scenarios {
+  sweep = `
+    {"probes": [
+     {"pid": 71, "slack_ns": 1, "interval_ns": 1000000,
+      "killed": "another program has locked /proc/version"},
+     {"pid": null, "slack_ns": 50000, "interval_ns": 1000000, "failed": "it couldn't be started"}]}
+    `
+
+  with_files([("a.json", sweep), ("b.json", sweep)], () => {
+    stderr = "slack-sweep: a.json and b.json hold the same sweep\n"
+    expect run_command("combine a.json b.json") == CommandResult { exit_code: 2, stderr }
+  })
+}
+
 // A saved probe with an interval of 1 ms and two sleeps, which overshot by these amounts.
 fn measured_probe(pid: Int, slack: Int, began: Int, first: Int, second: Int) -> Text {
   woke = began + 1_000_000 + first

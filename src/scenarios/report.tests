@@ -39,6 +39,70 @@ test "a saved sweep is reported to the nanosecond, with times past 2^53" with sc
   })
 }
 
+test "times past 2^53 may be in quotes" with scenarios {
+  sweep = `
+    {"probes": [
+     {"pid": 71, "slack_ns": 1, "interval_ns": 1000000,
+      "sleeps": [["9007199254740993", "9007199255760993"], ["9007199255761193", "9007199256792193"]]},
+     {"pid": 72, "slack_ns": 50000, "interval_ns": 1000000,
+      "sleeps": [["9007199254740993", "9007199255821993"], ["9007199255822193", "9007199256886193"]]}]}
+    `
+  stdout = """
+    Probes: 2 measured, 0 failed, 0 killed
+    Baseline delay: 31000 ns, the largest overshoot with no slack (1 ns)
+    Late wakeups: 0
+
+    Overshoot by slack
+    slack_ns  probes  wakeups  min_ns  median_ns  p99_ns  max_ns  late
+           1     1/1        2   20000      20000   31000   31000     0
+       50000     1/1        2   64000      64000   81000   81000     0
+
+    Probes
+    probe  pid  slack_ns  interval_ns  outcome
+        1   71         1      1000000  measured
+        2   72     50000      1000000  measured
+
+    """
+
+  with_files([("sweep.json", sweep)], () => {
+    expect run_command("report sweep.json") == CommandResult { exit_code: 0, stdout }
+  })
+}
+
+test "a baseline that woke early gives a negative delay" with scenarios {
+  sweep = `
+    {"probes": [
+     {"pid": 71, "slack_ns": 1, "interval_ns": 1000000,
+      "sleeps": [[5000000000, 5000999700], [5000999900, 5001999800]]},
+     {"pid": 72, "slack_ns": 50000, "interval_ns": 1000000,
+      "sleeps": [[5000000000, 5001049900], [5001050100, 5002100001]]}]}
+    `
+  stdout = """
+    Probes: 2 measured, 0 failed, 0 killed
+    Baseline delay: -100 ns, the largest overshoot with no slack (1 ns)
+    Late wakeups: 1
+
+    Overshoot by slack
+    slack_ns  probes  wakeups  min_ns  median_ns  p99_ns  max_ns  late
+           1     1/1        2    -300       -300    -100    -100     0
+       50000     1/1        2   49900      49900   49901   49901     1
+
+    Late wakeups
+    probe  slack_ns  interval_ns  wakeup  overshoot_ns  excess_ns
+        2     50000      1000000       2         49901          1
+
+    Probes
+    probe  pid  slack_ns  interval_ns  outcome
+        1   71         1      1000000  measured
+        2   72     50000      1000000  measured
+
+    """
+
+  with_files([("sweep.json", sweep)], () => {
+    expect run_command("report sweep.json") == CommandResult { exit_code: 1, stdout }
+  })
+}
+
 test "a saved sweep with no baseline is reported as incomplete" with scenarios {
   sweep = `
     {"probes": [

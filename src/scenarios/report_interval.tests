@@ -129,6 +129,34 @@ test "a killed probe that's shown makes the report incomplete" with scenarios {
   expect_interval(sweep, "500us", 3, stdout)
 }
 
+test "with no measured baseline probe, one interval is shown but not judged" with scenarios {
+  sweep = `
+    {"probes": [
+     {"pid": 71, "slack_ns": 1, "interval_ns": 1000000,
+      "killed": "another program has locked /proc/version"},
+     {"pid": 72, "slack_ns": 50000, "interval_ns": 1000000, "sleeps": [[5000000000, 5001070000]]},
+     {"pid": 74, "slack_ns": 50000, "interval_ns": 20000000,
+      "sleeps": [[5000000000, 5020090000], [5020090200, 5042090200]]}]}
+    `
+  stdout = """
+    Interval: 20000000 ns, 1 of 3 probes
+    Probes: 1 measured, 0 failed, 0 killed
+    Baseline delay: unknown, since no probe without slack was measured
+    Late wakeups: unknown
+
+    Overshoot by slack
+    slack_ns  probes  wakeups  min_ns  median_ns   p99_ns   max_ns  late
+       50000     1/1        2   90000      90000  2000000  2000000     -
+
+    Probes
+    probe  pid  slack_ns  interval_ns  outcome
+        3   74     50000     20000000  measured
+
+    """
+
+  expect_interval(sweep, "20ms", 3, stdout)
+}
+
 test "a sweep's only interval is named too" with scenarios {
   sweep = `
     {"probes": [
@@ -156,6 +184,43 @@ test "a sweep's only interval is named too" with scenarios {
     """
 
   expect_interval(sweep, "1ms", 0, stdout)
+}
+
+test "of two intervals, the last is shown, by the whole sweep's delay" with scenarios {
+  sweep = `
+    {"probes": [
+     {"pid": 71, "slack_ns": 1, "interval_ns": 1000000,
+      "sleeps": [[5000000000, 5001020000], [5001020200, 5002420200], [5002420400, 5003445400]]},
+     {"pid": 72, "slack_ns": 50000, "interval_ns": 1000000,
+      "sleeps": [[5000000000, 5001070000], [5001070200, 5002130200]]},
+     {"pid": 73, "slack_ns": 1, "interval_ns": 20000000,
+      "sleeps": [[5000000000, 5020030000], [5020030200, 5040065200]]},
+     {"pid": 74, "slack_ns": 50000, "interval_ns": 20000000,
+      "sleeps": [[5000000000, 5020450000], [5020450200, 5040900201]]}]}
+    `
+  stdout = """
+    Interval: 20000000 ns, 2 of 4 probes
+    Probes: 2 measured, 0 failed, 0 killed
+    Baseline delay: 400000 ns, the largest overshoot with no slack (1 ns)
+    Late wakeups: 1
+
+    Overshoot by slack
+    slack_ns  probes  wakeups  min_ns  median_ns  p99_ns  max_ns  late
+           1     1/1        2   30000      30000   35000   35000     0
+       50000     1/1        2  450000     450000  450001  450001     1
+
+    Late wakeups
+    probe  slack_ns  interval_ns  wakeup  overshoot_ns  excess_ns
+        4     50000     20000000       2        450001          1
+
+    Probes
+    probe  pid  slack_ns  interval_ns  outcome
+        3   73         1     20000000  measured
+        4   74     50000     20000000  measured
+
+    """
+
+  expect_interval(sweep, "1ms --interval 20ms", 1, stdout)
 }
 
 test "the shortest and the longest interval can be shown" with scenarios {

@@ -154,3 +154,14 @@ test "a time in a plan that has no unit is refused with a list of them" with sce
     expect ran == CommandResult { exit_code: 2, stderr }
   })
 }
+
+test "a time in a plan that's too large or too fine is refused with why" with scenarios {
+  (fields, complaint) = each(
+    (`"intervals": ["1ms"], "timeout": "99999999999999999999h"`, `"timeout": is too large`),
+    (`"intervals": ["1ms", "1500ns"]`, `"intervals[1]": must be a whole number of microseconds`),
+  )
+
+  with_sweep(`{"slacks": ["50us"], ` + fields + "}", ran => {
+    expect ran == CommandResult { exit_code: 2, stderr: "slack-sweep: bad plan: {complaint}\n" }
+  })
+}
