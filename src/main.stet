@@ -3,7 +3,6 @@ import error
 import exec
 import io
 import system
-import tasks
 import ./combine { Sweep }
 import ./combined_report
 import ./plan { PlannedInterval }
@@ -57,8 +56,8 @@ claim never uses files except [
   OwnThread,
 ]
 
-claim never uses io.save_new except [write_sweep]
-claim never uses write_sweep except [save_sweep]
+claim never uses io.save_new except [saved.write]
+claim never uses saved.write except [run_sweep]
 
 table exit_code(verdict: Verdict) -> u8 {
   :on_time    => 0
@@ -80,30 +79,6 @@ fn print_report(text: Str, code: u8) -> u8 {
   code
 }
 
-// This can take more memory than the report does. It has a task and a heap of its own, so that
-// running out ends only the save.
-fn write_sweep(file: Path, results: [ProbeResult]) {
-  proved require saved.is_numbered(results)
-  claim before io.save_new(path, text, _) { path == file and saved.is_file_of(text, results) }
-  claim fails tasks.StopReport or succeeds == (io.save_new returned _)
-
-  tasks.isolated(() => io.save_new(file, saved.encode(results)))
-}
-
-// Returns whether it was saved.
-fn save_sweep(file: Path, results: [ProbeResult]) -> Bool {
-  proved require saved.is_numbered(results)
-  claim before write_sweep(path, written) { path == file and written == results }
-  claim result == (write_sweep returned _)
-
-  write_sweep(file, results) catch e {
-    Log.line("slack-sweep: the sweep couldn't be saved: {e}")
-    return false
-  }
-
-  true
-}
-
 fn run_sweep(plan_file: Path, save_file: Path?) -> u8 {
   // The probes that are run are the plan's, and they're run once.
   claim before sweep.run(probes) { plan.parse returned probes and sweep.run never called }
@@ -115,14 +90,14 @@ fn run_sweep(plan_file: Path, save_file: Path?) -> u8 {
     save_file is none or any saved.check_creatable(file) returned _ { file == save_file }
   }
 
-  claim before save_sweep(file, results) { file == save_file and sweep.run returned results }
-  claim result == 2 or save_file is none or save_sweep returned _
+  claim before saved.write(file, results) { file == save_file and sweep.run returned results }
+  claim result == 2 or save_file is none or saved.write returned _ or saved.write failed _
 
   // A save never takes memory that making the report needs, and never waits for its reader.
-  claim before save_sweep(_, _) { report.render returned _ and io.write_stdout never called }
+  claim before saved.write(_, _) { report.render returned _ and io.write_stdout never called }
 
   // Unless the report is lost, it's all that is printed, and the exit code is its verdict's.
-  claim (result == 4) == (io.write_stdout failed _ or save_sweep returned false)
+  claim (result == 4) == (io.write_stdout failed _ or saved.write failed _)
   claim before report.render(results, only) { sweep.run returned results and only is none }
   claim result == 2
     or io.write_stdout failed _
@@ -143,23 +118,14 @@ fn run_sweep(plan_file: Path, save_file: Path?) -> u8 {
   // The report is made before the save, which may not give back all the memory that it took. It's
   // printed after it, since printing waits for as long as the report's reader does.
   (text, code) = (report.render(results), exit_code(report.verdict(results)))
-  is_lost = save_file is some(file) and not save_sweep(file, results)
-  print_report(text, if is_lost { 4 } else { code })
-}
-
-fn read_sweep(file: Path) -> List<ProbeResult> {
-  claim before io.read(path, _) { path == file }
-  claim before saved.decode(source) {
-    any io.read(_, _) returned contents { contents == source }
+  if save_file is some(file) {
+    saved.write(file, results) catch e {
+      Log.line("slack-sweep: the sweep couldn't be saved: {e}")
+      return print_report(text, 4)
+    }
   }
 
-  claim succeeds == (saved.decode returned _)
-  claim if succeeds {
-    any saved.decode(_) returned results { results == result }
-  }
-
-  source = io.read(file) catch e { fail error.other("{e}") }
-  saved.decode(source) catch e { fail error.other("bad sweep in {file}: {e}") }
+  print_report(text, code)
 }
 
 fn check_has_interval(file: Path, results: [ProbeResult], interval: Interval) {
@@ -174,24 +140,24 @@ fn check_has_interval(file: Path, results: [ProbeResult], interval: Interval) {
 
 fn report_sweep(file: Path, interval: Interval?) -> u8 {
   claim never uses programs
-  claim (result == 2) == (read_sweep failed _ or check_has_interval failed _)
+  claim (result == 2) == (saved.read failed _ or check_has_interval failed _)
   claim result != 2 or io.write_stdout never called
   claim (result == 4) == (io.write_stdout failed _)
 
   // A sweep that was read is refused exactly if it has no probe to show.
-  claim every read_sweep(_) returned results {
+  claim every saved.read(_) returned results {
     (result == 2) == (interval is some(only) and results.all(each => each.probe.interval != only))
   }
 
   // With no interval, it prints and exits as the run did that had these results.
-  claim before read_sweep(path) { path == file }
-  claim before report.render(results, only) { read_sweep returned results and only == interval }
+  claim before saved.read(path) { path == file }
+  claim before report.render(results, only) { saved.read returned results and only == interval }
   claim result is 2 | 4 or any report.render(_, _) returned text { io.printed() == text }
-  claim every read_sweep(_) returned results {
+  claim every saved.read(_) returned results {
     result is 2 | 4 or is_code_of(result, report.verdict(results, interval))
   }
 
-  results = read_sweep(file) catch e { return io.report(2, "slack-sweep: {e}") }
+  results = saved.read(file) catch e { return io.report(2, "slack-sweep: {e}") }
   if interval is some(only) {
     check_has_interval(file, results, only) catch e { return io.report(2, "slack-sweep: {e}") }
   }
@@ -220,7 +186,7 @@ fn read_sweeps(files: [cli.File]) -> List<Sweep> {
   for file in files {
     invariant every sweep in sweeps { seen.covers(sweep.results) }
 
-    results = read_sweep(file.path())
+    results = saved.read(file.path())
     if sweeps.find_where(earlier => earlier.results == results) is some(at) {
       fail error.other("{files[at]} and {file} hold the same sweep")
     }

@@ -1,6 +1,8 @@
 // A sweep as it's kept in a file.
+import error
 import io
 import json { Json }
+import tasks
 import ./lateness { sleeps_of }
 import ./probe { Sleep }
 import ./results { Label, Outcome, ProbeResult }
@@ -54,11 +56,11 @@ spec fn holds(sweep: SavedSweep, results: [ProbeResult]) -> Bool {
     and every at in 0..results.size { stands_for(sweep.probes[at], results[at]) }
 }
 
-pub spec fn is_numbered(results: [ProbeResult]) -> Bool {
+spec fn is_numbered(results: [ProbeResult]) -> Bool {
   every at in 0..results.size { results[at].probe.number == at + 1 }
 }
 
-pub spec fn is_file_of(text: [u8], results: [ProbeResult]) -> Bool {
+spec fn is_file_of(text: [u8], results: [ProbeResult]) -> Bool {
   is_numbered(results)
     and any sweep: SavedSweep { json.spells(text, sweep) and holds(sweep, results) }
 }
@@ -108,6 +110,21 @@ pub fn decode(source: [u8]) -> List<ProbeResult> {
   sweep.into_results()
 }
 
+pub fn read(file: Path) -> List<ProbeResult> {
+  claim before io.read(path, _) { path == file }
+  claim before decode(source) {
+    any io.read(_, _) returned contents { contents == source }
+  }
+
+  claim succeeds == (decode returned _)
+  claim if succeeds {
+    any decode(_) returned results { results == result }
+  }
+
+  source = io.read(file) catch e { fail error.other("{e}") }
+  decode(source) catch e { fail error.other("bad sweep in {file}: {e}") }
+}
+
 // The monotonic clock never does this, but a file that `decode` would refuse mustn't be saved.
 pub data ClockWentBack {}
 
@@ -131,10 +148,20 @@ fn SavedProbe.of(each: ProbeResult) -> SavedProbe {
   }
 }
 
-pub fn encode(results: [ProbeResult]) -> Text {
+fn encode(results: [ProbeResult]) -> Text {
   claim if succeeds and is_numbered(results) { is_file_of(result, results) }
 
   json.encode(SavedSweep { probes: results.map(each => SavedProbe.of(each)) })
+}
+
+// Saves the sweep as a new file. This can take more memory than the report does. It has a task and
+// a heap of its own, so that running out ends only the save.
+pub fn write(file: Path, results: [ProbeResult]) {
+  proved require is_numbered(results)
+  claim before io.save_new(path, text, _) { path == file and is_file_of(text, results) }
+  claim fails tasks.StopReport or succeeds == (io.save_new returned _)
+
+  tasks.isolated(() => io.save_new(file, encode(results)))
 }
 
 data Abandoned {}
