@@ -3,14 +3,14 @@ import error
 import exec
 import io
 import system
-import ./combine { Sweep }
+import ./combine
 import ./combined_report
 import ./plan { PlannedInterval }
 import ./proc_file { OwnThread, ProcFile }
 import ./report { Verdict }
 import ./results { ProbeResult }
 import ./saved
-import ./seen_probes { SeenProbes, share_no_measured_probe }
+import ./distinct_sweeps
 import ./slack { SlackEntry }
 import ./sweep
 import ./sweep_lock
@@ -165,52 +165,15 @@ fn report_sweep(file: Path, interval: Interval?) -> u8 {
   print_report(report.render(results, interval), exit_code(report.verdict(results, interval)))
 }
 
-// A sweep can't confirm itself, so one that's given twice is refused, even in part.
-fn read_sweeps(files: [cli.File]) -> List<Sweep> {
-  // No measured probe is counted from two files.
-  claim if succeeds {
-    every later in 0..result.size {
-      every earlier in 0..later {
-        share_no_measured_probe(result[earlier].results, result[later].results)
-      }
-    }
-  }
-
-  claim if succeeds {
-    result.size == files.size and every later in 0..result.size {
-      every earlier in 0..later { result[earlier].results != result[later].results }
-    }
-  }
-
-  var sweeps = List<Sweep>(), seen = SeenProbes.new()
-  for file in files {
-    invariant every sweep in sweeps { seen.covers(sweep.results) }
-
-    results = saved.read(file.path())
-    if sweeps.find_where(earlier => earlier.results == results) is some(at) {
-      fail error.other("{files[at]} and {file} hold the same sweep")
-    }
-
-    if seen.find_sharer(sweeps, results) is some(at) {
-      fail error.other("{files[at]} and {file} share a measured probe")
-    }
-
-    seen.add(results)
-    sweeps.push(Sweep(file.text(), results))
-  }
-
-  sweeps
-}
-
 fn combine_sweeps(files: [cli.File]) -> u8 {
   claim never uses programs
-  claim (result == 2) == (read_sweeps failed _)
+  claim (result == 2) == (distinct_sweeps.read failed _)
   claim result != 2 or io.write_stdout never called
   claim (result == 4) == (io.write_stdout failed _)
 
   // What's printed, and the exit code, come from the judgments of just the sweeps that were read.
   claim before combine.judge(sweeps) {
-    last read_sweeps returned given and identical(given, sweeps)
+    last distinct_sweeps.read returned given and identical(given, sweeps)
   }
 
   claim before combined_report.render(_, judgments) { combine.judge returned judgments }
@@ -219,7 +182,7 @@ fn combine_sweeps(files: [cli.File]) -> u8 {
     result == 4 or is_code_of(result, combined_report.verdict(judgments))
   }
 
-  sweeps = read_sweeps(files) catch e { return io.report(2, "slack-sweep: {e}") }
+  sweeps = distinct_sweeps.read(files) catch e { return io.report(2, "slack-sweep: {e}") }
   judgments = combine.judge(sweeps)
   text = combined_report.render(sweeps, judgments)
   print_report(text, exit_code(combined_report.verdict(judgments)))

@@ -1,10 +1,14 @@
-// Finds a measured probe that's in two sweeps, without comparing each probe with every other.
+// Reads the sweeps for `combine`. A sweep can't confirm itself, so one that's given twice is
+// refused, even in part.
+import cli
+import error
 import splitmix
 import ./combine { Sweep }
 import ./probe { Sleep }
 import ./results { ProbeResult }
+import ./saved
 
-pub spec fn share_no_measured_probe(earlier: [ProbeResult], later: [ProbeResult]) -> Bool {
+spec fn share_no_measured_probe(earlier: [ProbeResult], later: [ProbeResult]) -> Bool {
   every one in earlier {
     every other in later {
       one.outcome is not :measured(_)
@@ -14,6 +18,42 @@ pub spec fn share_no_measured_probe(earlier: [ProbeResult], later: [ProbeResult]
         or one.probe.interval != other.probe.interval
     }
   }
+}
+
+pub fn read(files: [cli.File]) -> List<Sweep> {
+  // No measured probe is counted from two files.
+  claim if succeeds {
+    every later in 0..result.size {
+      every earlier in 0..later {
+        share_no_measured_probe(result[earlier].results, result[later].results)
+      }
+    }
+  }
+
+  claim if succeeds {
+    result.size == files.size and every later in 0..result.size {
+      every earlier in 0..later { result[earlier].results != result[later].results }
+    }
+  }
+
+  var sweeps = List<Sweep>(), seen = SeenProbes.new()
+  for file in files {
+    invariant every sweep in sweeps { seen.covers(sweep.results) }
+
+    results = saved.read(file.path())
+    if sweeps.find_where(earlier => earlier.results == results) is some(at) {
+      fail error.other("{files[at]} and {file} hold the same sweep")
+    }
+
+    if seen.find_sharer(sweeps, results) is some(at) {
+      fail error.other("{files[at]} and {file} share a measured probe")
+    }
+
+    seen.add(results)
+    sweeps.push(Sweep(file.text(), results))
+  }
+
+  sweeps
 }
 
 fn hash_of(pid: Int?, slack: Int, interval: Int, sleeps: [Sleep]) -> u64 {
@@ -43,17 +83,18 @@ fn is_same_probe(a: ProbeResult, b: ProbeResult) -> Bool {
     and a.outcome == b.outcome
 }
 
-pub type SeenProbes { fingerprints: Set<u64> }
+// Finds a measured probe that's in two sweeps, without comparing each probe with every other.
+type SeenProbes { fingerprints: Set<u64> }
 
-pub fn SeenProbes.new() -> SeenProbes { SeenProbes { fingerprints: Set() } }
+fn SeenProbes.new() -> SeenProbes { SeenProbes { fingerprints: Set() } }
 
-pub spec fn SeenProbes.covers(self, results: [ProbeResult]) -> Bool {
+spec fn SeenProbes.covers(self, results: [ProbeResult]) -> Bool {
   every each in results {
     if fingerprint(each) is some(hash) { @fingerprints.has(hash) }
   }
 }
 
-pub fn SeenProbes.add(edit self, results: [ProbeResult]) {
+fn SeenProbes.add(edit self, results: [ProbeResult]) {
   claim @covers(results)
   claim every hash: u64 {
     if (old @fingerprints).has(hash) { @fingerprints.has(hash) }
@@ -63,7 +104,7 @@ pub fn SeenProbes.add(edit self, results: [ProbeResult]) {
 }
 
 // The position of a sweep that has one of these measured probes. They've all been added.
-pub fn SeenProbes.find_sharer(self, sweeps: [Sweep], results: [ProbeResult]) -> Int? {
+fn SeenProbes.find_sharer(self, sweeps: [Sweep], results: [ProbeResult]) -> Int? {
   proved require every sweep in sweeps { @covers(sweep.results) }
   claim (result is none)
     == every sweep in sweeps { share_no_measured_probe(sweep.results, results) }
