@@ -1,16 +1,13 @@
 import cli
-import error
 import exec
 import io
-import system
 import ./combine
 import ./combined_report
+import ./distinct_sweeps
 import ./plan { PlannedInterval }
 import ./proc_file { OwnThread, ProcFile }
 import ./report { Verdict }
-import ./results { ProbeResult }
 import ./saved
-import ./distinct_sweeps
 import ./slack { SlackEntry }
 import ./sweep
 import ./sweep_lock
@@ -73,6 +70,9 @@ spec fn is_code_of(code: Int, verdict: Verdict) -> Bool {
   }
 }
 
+// Says why a command can't be carried out, and returns the exit code for that.
+fn refuse(reason: LogLine) -> u8 { io.report(2, "slack-sweep: {reason}") }
+
 // Returns the exit code, which is 4 in place of this one if the report is lost.
 fn print_report(text: Str, code: u8) -> u8 {
   io.write_stdout(text) catch e { return io.report(4, "slack-sweep: the report was lost: {e}") }
@@ -107,10 +107,10 @@ fn run_sweep(plan_file: Path, save_file: Path?) -> u8 {
     result == 4 or is_code_of(result, report.verdict(results))
   }
 
-  source = io.read(plan_file) catch e { return io.report(2, "slack-sweep: {e}") }
-  probes = plan.parse(source) catch e { return io.report(2, "slack-sweep: bad plan: {e}") }
+  source = io.read(plan_file) catch e { return refuse("{e}") }
+  probes = plan.parse(source) catch e { return refuse("bad plan: {e}") }
   if save_file is some(file) {
-    saved.check_creatable(file) catch e { return io.report(2, "slack-sweep: can't save: {e}") }
+    saved.check_creatable(file) catch e { return refuse("can't save: {e}") }
   }
 
   results = sweep.run(probes)
@@ -128,19 +128,9 @@ fn run_sweep(plan_file: Path, save_file: Path?) -> u8 {
   print_report(text, code)
 }
 
-fn check_has_interval(file: Path, results: [ProbeResult], interval: Interval) {
-  claim succeeds == results.any(each => each.probe.interval == interval)
-
-  intervals = Set.of(results.map(each => each.probe.interval))
-  if intervals.has(interval) { return }
-
-  listed = system.unquoted_line(intervals.keys().sorted().map(nanos => "{nanos}").join(", "))
-  fail error.other("no probe in {file} has an interval of {interval} ns. It has {listed} ns")
-}
-
 fn report_sweep(file: Path, interval: Interval?) -> u8 {
   claim never uses programs
-  claim (result == 2) == (saved.read failed _ or check_has_interval failed _)
+  claim (result == 2) == (saved.read failed _ or saved.check_has_interval failed _)
   claim result != 2 or io.write_stdout never called
   claim (result == 4) == (io.write_stdout failed _)
 
@@ -157,9 +147,9 @@ fn report_sweep(file: Path, interval: Interval?) -> u8 {
     result is 2 | 4 or is_code_of(result, report.verdict(results, interval))
   }
 
-  results = saved.read(file) catch e { return io.report(2, "slack-sweep: {e}") }
+  results = saved.read(file) catch e { return refuse("{e}") }
   if interval is some(only) {
-    check_has_interval(file, results, only) catch e { return io.report(2, "slack-sweep: {e}") }
+    saved.check_has_interval(file, results, only) catch e { return refuse("{e}") }
   }
 
   print_report(report.render(results, interval), exit_code(report.verdict(results, interval)))
@@ -182,7 +172,7 @@ fn combine_sweeps(files: [cli.File]) -> u8 {
     result == 4 or is_code_of(result, combined_report.verdict(judgments))
   }
 
-  sweeps = distinct_sweeps.read(files) catch e { return io.report(2, "slack-sweep: {e}") }
+  sweeps = distinct_sweeps.read(files) catch e { return refuse("{e}") }
   judgments = combine.judge(sweeps)
   text = combined_report.render(sweeps, judgments)
   print_report(text, exit_code(combined_report.verdict(judgments)))

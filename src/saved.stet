@@ -2,6 +2,7 @@
 import error
 import io
 import json { Json }
+import system
 import tasks
 import ./lateness { sleeps_of }
 import ./probe { Sleep }
@@ -123,6 +124,17 @@ pub fn read(file: Path) -> List<ProbeResult> {
 
   source = io.read(file) catch e { fail error.other("{e}") }
   decode(source) catch e { fail error.other("bad sweep in {file}: {e}") }
+}
+
+// Fails with a list of the intervals that the file does have.
+pub fn check_has_interval(file: Path, results: [ProbeResult], interval: Interval) {
+  claim succeeds == results.any(each => each.probe.interval == interval)
+
+  intervals = Set.of(results.map(each => each.probe.interval))
+  if intervals.has(interval) { return }
+
+  listed = system.unquoted_line(intervals.keys().sorted().map(nanos => "{nanos}").join(", "))
+  fail error.other("no probe in {file} has an interval of {interval} ns. It has {listed} ns")
 }
 
 // The monotonic clock never does this, but a file that `decode` would refuse mustn't be saved.
