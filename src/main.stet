@@ -4,7 +4,7 @@ import io
 import ./combine
 import ./combined_report
 import ./distinct_sweeps
-import ./plan { PlannedInterval }
+import ./plan
 import ./proc_file { OwnThread, ProcFile }
 import ./report { Verdict }
 import ./saved
@@ -12,6 +12,7 @@ import ./slack { SlackEntry }
 import ./sweep
 import ./sweep_lock
 import ./units { Interval }
+import ./written_time { WrittenInterval }
 
 // Checks whether timer slack costs only the slack that is granted.
 type Command =
@@ -27,7 +28,7 @@ data RunOptions {
 }
 
 data ReportOptions {
-  interval: PlannedInterval?,  // show only the probes with this interval, such as 20ms
+  interval: WrittenInterval?,  // show only the probes with this interval, such as 20ms
 }
 
 Command is cli.Cli
@@ -191,7 +192,7 @@ fn main() -> u8 {
 
   // A report is of one interval exactly if the command line asks for that, and then of that one.
   claim before report_sweep(_, interval) {
-    last cli.read<Command> returned :report(_, options) and interval == options.interval?.ns
+    last cli.read<Command> returned :report(_, options) and interval == options.interval?.length
   }
 
   // The other commands are always carried out too, and exit with their own codes.
@@ -204,7 +205,7 @@ fn main() -> u8 {
   match command {
     :run(plan_file, options) => run_sweep(plan_file.path(), options.save?.path())
     :report(file, options) =>
-      report_sweep(file.path(), options.interval.map(time => Interval(time.ns)))
+      report_sweep(file.path(), options.interval.map(time => Interval(time.nanos())))
     :combine(files) => combine_sweeps(files)
   }
 }

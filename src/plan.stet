@@ -3,33 +3,11 @@ import json { Json }
 import time { NanoDuration }
 import ./results { Label }
 import ./units { Count, Interval, Slack, max_nanos, max_pid, no_slack }
+import ./written_time { WrittenInterval, WrittenTime }
 
-// A time as it's written. Unlike a NanoDuration, it says why a text isn't one.
-pub data WrittenTime { ns: Int, is_too_large: Bool = false }
-
-pub WrittenTime is Shown, FromText {
-  misfit = "needs a number and a unit, which is ns, us, ms, s, m or h"
-
-  fn text(self) -> Text { "{@ns}ns" }
-
-  fn read(text: Str) -> WrittenTime? {
-    length = NanoDuration.parse(text) catch e {
-      return if e is :too_large { WrittenTime { ns: 0, is_too_large: true } } else { none }
-    }
-
-    WrittenTime { ns: length.ns }
-  }
-}
-
-type PlannedTime = WrittenTime where not it.is_too_large, "is too large"
-type PlannedSlack = PlannedTime where 0 <= it.ns <= max_nanos, "must be from 0 to 31 years"
-
-pub type PlannedInterval = PlannedTime
-  where 1000 <= it.ns <= max_nanos, "must be from 1us to 31 years",
-    it.ns % 1000 == 0, "must be a whole number of microseconds"
-
-type PlannedTimeout = PlannedTime where it.ns >= 1_000_000, "must be at least 1ms"
-type PlannedIntervals = List<PlannedInterval> where not it.is_empty(), "can't be empty"
+type PlannedSlack = WrittenTime where 0 <= it.nanos() <= max_nanos, "must be from 0 to 31 years"
+type PlannedTimeout = WrittenTime where it.nanos() >= 1_000_000, "must be at least 1ms"
+type PlannedIntervals = List<WrittenInterval> where not it.is_empty(), "can't be empty"
 
 data Plan is Json {
   slacks: List<PlannedSlack>,
@@ -71,7 +49,7 @@ fn Plan.distinct_slacks(self) -> List<Slack> {
   var slacks = Set<Slack>()
   slacks.add(no_slack)
   for slack in @slacks {
-    if slack.ns > 0 { slacks.add(slack.ns) }
+    if slack.nanos() > 0 { slacks.add(slack.nanos()) }
   }
 
   slacks.keys()
@@ -79,7 +57,7 @@ fn Plan.distinct_slacks(self) -> List<Slack> {
 
 fn Plan.distinct_intervals(self) -> List<Interval> {
   var intervals = Set<Interval>()
-  for interval in @intervals { intervals.add(interval.ns) }
+  for interval in @intervals { intervals.add(interval.nanos()) }
   intervals.keys()
 }
 
@@ -89,7 +67,7 @@ fn Plan.expand(self) -> List<Probe> {
   intervals = @distinct_intervals()
   if @probes > max_pid / slacks.size / intervals.size { fail TooManyProbes {} }
 
-  planned_timeout = @timeout.map(time => NanoDuration { ns: time.ns }.duration())
+  planned_timeout = @timeout.map(time => NanoDuration { ns: time.nanos() }.duration())
   var probes = List<Probe>()
   for _ in 0..@probes {
     for interval in intervals {

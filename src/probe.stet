@@ -11,7 +11,7 @@ import error
 import io
 import system
 import ./sweep_lock { SweepLock }
-import ./units { Count, Instant, Interval, Pid }
+import ./units { Count, Instant, Interval, Pid, duration_of }
 
 pub const ready_line = "ready\n"
 pub const go_line = "go\n"
@@ -35,7 +35,7 @@ fn timed_sleep(interval: Interval) -> Sleep {
     time.micros() * 1000 == interval and FineClock.nanos.calls.size == 1
   }
 
-  duration = interval / 1000 * 1us
+  duration = duration_of(interval)
   began = FineClock.nanos()
 
   // This is one nanosleep on the main thread, which is the one that /proc/PID/timerslack_ns

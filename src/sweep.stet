@@ -15,6 +15,7 @@ import ./proc_file { OwnThread }
 import ./results { Outcome, ProbeResult, as_shown }
 import ./slack { SlackEntry }
 import ./sweep_lock { SweepLock }
+import ./units { duration_of }
 
 // Linux's default. The runner's own waits could otherwise end late by whatever slack it inherited.
 const own_slack = 50_000

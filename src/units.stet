@@ -8,10 +8,12 @@ pub const no_slack = 1
 
 pub type Slack = Int where no_slack <= it <= max_nanos
 
+pub type IntervalRange = Int where 1000 <= it <= max_nanos, "must be 1000 to 1000000000000000000"
+
 // A sleep can only be asked for in whole microseconds.
-pub type Interval = Int
-  where 1000 <= it <= max_nanos, "must be 1000 to 1000000000000000000",
-    it % 1000 == 0, "must be a whole number of microseconds"
+pub type Interval = IntervalRange where it % 1000 == 0, "must be a whole number of microseconds"
+
+pub fn duration_of(interval: Interval) -> Duration { interval / 1000 * 1us }
 
 pub type Count = Int where it >= 1
 

@@ -39,7 +39,7 @@ fn Launched.last_chance(self) -> MonotonicTime? {
     return none
   }
 
-  (try @deadline) - @probe.interval / 1000 * 1us
+  (try @deadline) - duration_of(@probe.interval)
 }
 
 // The runner has let go of its own lock by now. This is false if the file can't be looked at.
