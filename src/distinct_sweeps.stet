@@ -4,9 +4,9 @@ import cli
 import error
 import splitmix
 import ./combine { Sweep }
-import ./probe { Sleep }
 import ./results { ProbeResult }
 import ./saved
+import ./units { Sleep }
 
 spec fn share_no_measured_probe(earlier: [ProbeResult], later: [ProbeResult]) -> Bool {
   every one in earlier {

@@ -1,7 +1,6 @@
-import ./probe { Sleep }
 import ./results { Label, Outcome, ProbeResult }
 import ./slack { SlackEntry }
-import ./units { Interval, Slack }
+import ./units { Interval, Slack, Sleep }
 
 // Every process's /proc entry. The lists say what goes wrong, by the slack that's written.
 pub shared type FakeEntries {

@@ -1,7 +1,6 @@
 // Works out how far wakeups overshot, and which of them were late.
-import ./probe { Sleep }
 import ./results { ProbeResult }
-import ./units { Interval, Overshoot, no_slack }
+import ./units { Interval, Overshoot, Sleep, no_slack }
 
 pub fn overshoot(sleep: Sleep, interval: Interval) -> Overshoot {
   claim sleep.began + interval + result == sleep.woke

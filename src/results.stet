@@ -1,7 +1,6 @@
 // What became of each probe. It's all that a report is made from.
 import unicode
-import ./probe { Sleep }
-import ./units { Interval, Slack }
+import ./units { Interval, Slack, Sleep }
 
 // The part of a probe's plan that a report shows.
 pub data Label { number: Int, slack: Slack, interval: Interval }

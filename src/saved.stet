@@ -5,9 +5,8 @@ import json { Json }
 import system
 import tasks
 import ./lateness { sleeps_of }
-import ./probe { Sleep }
 import ./results { Label, Outcome, ProbeResult }
-import ./units { Instant, Interval, Slack }
+import ./units { Instant, Interval, Slack, Sleep }
 
 type SavedSleep = (Instant, Instant) where it.0 <= it.1, "has a wake time before its start"
 type SavedSleeps = List<SavedSleep> where not it.is_empty(), "can't be empty"

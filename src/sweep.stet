@@ -10,8 +10,8 @@ import settings
 import tasks
 import unix { Process, ProcessControl }
 import ./plan { Probe }
-import ./probe as protocol
 import ./proc_file { OwnThread }
+import ./protocol
 import ./results { Outcome, ProbeResult, as_shown }
 import ./slack { SlackEntry }
 import ./sweep_lock { SweepLock }

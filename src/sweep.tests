@@ -5,8 +5,8 @@ import system { FakeDisk, FakeEnv, FakeLog }
 import tasks
 import unix { FakeProcess }
 import ./fakes { FakeEntries, killed_at }
-import ./probe { Sleep }
 import ./slack { SlackEntry }
+import ./units { Sleep }
 
 with Exec, Scripts = FakeExec.new(), Net = FakeStreams.new()
 with SlackEntry = FakeEntries {}, Log = FakeLog.new()

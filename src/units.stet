@@ -25,5 +25,7 @@ pub type Pid = Int where 1 <= it <= max_pid
 // A reading of the monotonic clock.
 pub type Instant = Int where 0 <= it <= 1 << 62
 
+pub data Sleep { began: Instant, woke: Instant }
+
 // A wake time minus its deadline. It's negative for a wakeup that came early.
 pub type Overshoot = Int where -(1 << 62) - max_nanos <= it <= 1 << 62

@@ -2,8 +2,8 @@
 // wakes every 5 ms. In every probe, that would swamp the delays that are being measured.
 import cli
 import io
-import /src/probe
 import /src/units { Count, Interval, Pid }
+import ./sleeper
 
 claim never uses programs
 
@@ -20,7 +20,7 @@ Arguments is cli.Cli {
 
 pub fn main() -> u8 {
   arguments = cli.read<Arguments>("probe") catch e { return cli.report(e) }
-  probe.run(arguments.interval_ns, arguments.wakeups, arguments.runner) catch e {
+  sleeper.run(arguments.interval_ns, arguments.wakeups, arguments.runner) catch e {
     return io.report(1, "probe: {e}")
   }
 

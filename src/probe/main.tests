@@ -1,13 +1,14 @@
 import clock { Timer }
 import sim
 import server/scenarios { CommandResult, run_command, start_command }
+import /src/protocol
 import /src/sweep_lock
 
 test "a released probe sleeps for its interval, and reports each wakeup" with scenarios {
   scenarios.run(main, autostart: false, () => {
     ran = run_command("2000000 3", input: "go\n")
     expect ran.exit_code == 0
-    sleeps = probe.parse_report(ran.stdout, 3) else panic("not a report: {ran.stdout}")
+    sleeps = protocol.parse_report(ran.stdout, 3) else panic("not a report: {ran.stdout}")
     expect sleeps.all(sleep => sleep.woke - sleep.began == 2_000_000)
   })
 }
@@ -23,7 +24,7 @@ test "a probe waits to be released, and then to be asked for its report" with sc
 
     child.close_input()
     expect child.wait_for_exit(1s) == 0
-    expect probe.parse_report(child.stdout(), 3) is not none
+    expect protocol.parse_report(child.stdout(), 3) is not none
   })
 }
 
@@ -71,7 +72,7 @@ test "a baseline probe sleeps until its own runner's lock is gone" with scenario
 
     child.close_input()
     expect child.wait_for_exit(1s) == 0
-    sleeps = probe.parse_report(child.stdout(), 3, is_baseline: true) else panic("not a report")
+    sleeps = protocol.parse_report(child.stdout(), 3, is_baseline: true) else panic("not a report")
     expect sleeps.map(sleep => sleep.woke - sleep.began) == List.filled(3 + extra, 10_000_000)
   })
 }
