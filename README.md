@@ -178,7 +178,7 @@ This has costs:
 **Where the proofs stop**
 - They begin at `main`. Stet's runtime can end the program before that, as when it has too few descriptors to start. It also ends one that runs out of memory.
 - They take Linux's answers as given: the pids, the clock, and what /proc holds. If another program changes a probe's slack and puts it back before the sleeps are over, the runner doesn't notice.
-- The write to /proc is a short C function, src/proc_file.c. It's proved to be given the right pid and slack. Another there sets the runner's own slack. They run inside the runner, so the proofs assume that they behave.
+- The write to /proc is a short C function, src/slack_syscalls.c. It's proved to be given the right pid and slack. Another there sets the runner's own slack. They run inside the runner, so the proofs assume that they behave.
 - They cover what's in the rows of the tables of late wakeups, probes and pairs. A library function lines those up in columns. That it prints every row is only tested, with up to 12,000 rows, and so are the columns' headings.
 - On a disk that has neither hard links nor a rename that refuses to replace, the library looks and then renames. There a save could replace a file that was made just then.
 - They don't say that a sweep ends, or that a healthy probe gets measured.

@@ -9,4 +9,4 @@ limits src/main.stet
 limits src/probe/main.stet
   may read /proc/version
 
-foreign src/proc_file trusted
+foreign src/slack_syscalls trusted

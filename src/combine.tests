@@ -84,7 +84,7 @@ fn expected_judgment(sweeps: [List<Drawn>], slack: OneToThree, micros: OneOrTwo)
   }
 }
 
-test "the judgments match a plain reading of the ticket" (sweeps: List<List<Drawn>>) {
+test "the judgments match a plain reading of README.md" (sweeps: List<List<Drawn>>) {
   var expected = List<Judgment>()
   for slack in 1..=3 {
     for micros in 1..=2 {

@@ -5,10 +5,10 @@ import ./combine
 import ./combined_report
 import ./distinct_sweeps
 import ./plan
-import ./proc_file { OwnThread, ProcFile }
 import ./report { Verdict }
 import ./saved
 import ./slack { SlackEntry }
+import ./slack_syscalls { OwnThread, ProcFile }
 import ./sweep
 import ./sweep_lock
 import ./units { Interval }

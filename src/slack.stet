@@ -1,6 +1,6 @@
 // Sets another process's timer slack, and makes sure that it took.
 import io
-import ./proc_file { ProcFile }
+import ./slack_syscalls { ProcFile }
 import ./units { Slack }
 
 // A process's entry /proc/PID/timerslack_ns.

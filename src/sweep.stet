@@ -10,10 +10,10 @@ import settings
 import tasks
 import unix { Process, ProcessControl }
 import ./plan { Probe }
-import ./proc_file { OwnThread }
 import ./protocol
 import ./results { Outcome, ProbeResult, as_shown }
 import ./slack { SlackEntry }
+import ./slack_syscalls { OwnThread }
 import ./sweep_lock { SweepLock }
 import ./units { duration_of }
 

@@ -1,4 +1,4 @@
-// The C side of proc_file.stet.
+// The C side of slack_syscalls.stet.
 // cc:
 #include "stet.h"
 #include <errno.h>
@@ -9,7 +9,8 @@
 #include <sys/prctl.h>
 #include <unistd.h>
 
-static StetOutcome proc_file_write_timer_slack(int64_t pid, int64_t nanos, StetOutcome ok(void)) {
+static StetOutcome slack_syscalls_write_timer_slack(int64_t pid, int64_t nanos,
+                                                    StetOutcome ok(void)) {
   char path[64], digits[32];
   snprintf(path, sizeof path, "/proc/%" PRId64 "/timerslack_ns", pid);
   int size = snprintf(digits, sizeof digits, "%" PRId64, nanos);
@@ -26,6 +27,6 @@ static StetOutcome proc_file_write_timer_slack(int64_t pid, int64_t nanos, StetO
   return stet_fail("%s%s", strerror(cause), cause == EPERM ? " (it takes CAP_SYS_NICE)" : "");
 }
 
-static void proc_file_set_timer_slack(int64_t nanos) {
+static void slack_syscalls_set_timer_slack(int64_t nanos) {
   prctl(PR_SET_TIMERSLACK, (unsigned long)nanos, 0UL, 0UL, 0UL);
 }

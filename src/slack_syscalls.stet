@@ -1,5 +1,5 @@
 // Stet has no call that sets a timer slack, and its file calls don't write to /proc. So these two
-// are in proc_file.c.
+// are in slack_syscalls.c.
 import glue
 
 pub port ProcFile {
