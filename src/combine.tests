@@ -1,4 +1,4 @@
-import ./fakes { killed_at, measured, unmeasured }
+import ./fakes { drawn_result, killed_at, measured, unmeasured }
 
 // A sweep with this baseline delay, and one probe whose slack is 500.
 fn sweep_of(delay: Int, overshoots: [Int]) -> Sweep {
@@ -47,12 +47,7 @@ data Drawn { slack: OneToThree, micros: OneOrTwo, overshoots: List<Small> }
 fn results_of(drawn: [Drawn]) -> List<ProbeResult> {
   List.filled_by(drawn.size, at => {
     each = drawn[at]
-    result = measured(at + 1, each.slack, each.micros * 1000, each.overshoots.map(n => Int(n)))
-    if each.overshoots.is_empty() {
-      ProbeResult { ..result, outcome: killed_at(1s) }
-    } else {
-      result
-    }
+    drawn_result(at + 1, each.slack, each.micros * 1000, each.overshoots)
   })
 }
 

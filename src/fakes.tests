@@ -53,3 +53,14 @@ pub fn measured(number: Int, slack: Slack, interval: Interval, overshoots: [Int]
 pub fn unmeasured(number: Int, slack: Slack, take outcome: Outcome) -> ProbeResult {
   ProbeResult { ..measured(number, slack, 1000, [0]), outcome }
 }
+
+// The result of a probe whose overshoots were drawn. One that was drawn with none was killed.
+pub fn drawn_result(
+  number: Int,
+  slack: Slack,
+  interval: Interval,
+  overshoots: [Int],
+) -> ProbeResult {
+  result = measured(number, slack, interval, overshoots)
+  if overshoots.is_empty() { ProbeResult { ..result, outcome: killed_at(1s) } } else { result }
+}

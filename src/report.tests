@@ -1,4 +1,4 @@
-import ./fakes { killed_at, measured, unmeasured }
+import ./fakes { drawn_result, killed_at, measured, unmeasured }
 
 test "a report with every kind of line" {
   results = [
@@ -117,14 +117,7 @@ fn check_lists(drawn: [Drawn]) -> Int {
   delay = drawn.filter(each => each.slack == 1).flat_map(each => each.overshoots).max()
   for index, each in drawn {
     number = index + 1
-    results.push(
-      if each.overshoots.is_empty() {
-        unmeasured(number, each.slack, killed_at(1s))
-      } else {
-        measured(number, each.slack, 1000 * number, each.overshoots.map(nanos => Int(nanos)))
-      }
-    )
-
+    results.push(drawn_result(number, each.slack, 1000 * number, each.overshoots))
     probes.push("{number}")
     for at, nanos in each.overshoots {
       if delay is some(known) and nanos > each.slack + known {
@@ -210,8 +203,7 @@ type Micros = Int where 1 <= it <= 3
 test "one interval has just its own rows of the whole report" (drawn: List<(Micros, Drawn)>) {
   results = List.filled_by(drawn.size, at => {
     (micros, probe) = drawn[at]
-    each = measured(at + 1, probe.slack, 1000 * micros, probe.overshoots.map(nanos => Int(nanos)))
-    if probe.overshoots.is_empty() { ProbeResult { ..each, outcome: killed_at(1s) } } else { each }
+    drawn_result(at + 1, probe.slack, 1000 * micros, probe.overshoots)
   })
 
   whole = render(results)

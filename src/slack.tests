@@ -45,42 +45,40 @@ fn proc_with_entry() -> FakeDisk {
 }
 
 with Fs, Disk, FileInfo, FileControl = proc_with_entry()
+with ProcFile = FakeProcFile {}, SlackEntry = Procfs {}
 
-test "a slack is written, and then read back" (slack: Slack)
-    with ProcFile = FakeProcFile {}, SlackEntry = Procfs {} {
+test "a slack is written, and then read back" (slack: Slack) {
   grant(42, slack)
   expect io.read_text(entry) == "{slack}\n"
   expect SlackEntry.read(42) returned :holds(slack)
   expect before SlackEntry.read(pid) { SlackEntry.write(pid, slack) returned :done }
 }
 
-test "a write that fails is refused, even if the slack is already right"
-    with ProcFile = FakeProcFile {}, SlackEntry = Procfs {} {
+test "a write that fails is refused, even if the slack is already right" {
   ProcFile.write_timer_slack.answer_next(glue.LibraryError { message: "No such process" })
   expect grant(42, 50_000) fails :not_written("No such process")
 }
 
-test "a write that's ignored is refused"
-    with ProcFile = FakeProcFile { ignores_writes: true }, SlackEntry = Procfs {} {
+test "a write that's ignored is refused" {
+  ProcFile.ignores_writes = true
   expect grant(42, 1000) fails :differs(50_000)
 }
 
-test "an entry that can't be read back is refused"
-    with ProcFile = FakeProcFile { ignores_writes: true }, SlackEntry = Procfs {} {
+test "an entry that can't be read back is refused" {
+  ProcFile.ignores_writes = true
   expect grant(43, 1000) fails :not_read("no such file or folder")
 
   Fs.files[entry] = []
   expect grant(42, 1000) fails :not_read("it isn't a number")
 }
 
-test "a real-time process is refused, even if its entry shows the slack"
-    with ProcFile = FakeProcFile {}, SlackEntry = Procfs {} {
+test "a real-time process is refused, even if its entry shows the slack" {
   Fs.files[stat_entry] = stat_with(each(1, 2, 6))
   expect grant(42, 1000) fails :real_time
 }
 
-test "a refusal blames the policy just if it's real-time, whatever the entry shows" (shown: Size)
-    with ProcFile = FakeProcFile { ignores_writes: true }, SlackEntry = Procfs {} {
+test "a refusal blames the policy just if it's real-time, whatever the entry shows" (shown: Size) {
+  ProcFile.ignores_writes = true
   policy = each(0..=7)
   Fs.files[entry] = copy "{shown}\n".bytes
   Fs.files[stat_entry] = stat_with(policy)
@@ -93,14 +91,12 @@ test "a refusal blames the policy just if it's real-time, whatever the entry sho
   }
 }
 
-test "a batch or idle process is granted its slack"
-    with ProcFile = FakeProcFile {}, SlackEntry = Procfs {} {
+test "a batch or idle process is granted its slack" {
   Fs.files[stat_entry] = stat_with(each(3, 5))
   expect grant(42, 1000) succeeds
 }
 
-test "a process whose policy can't be read is refused"
-    with ProcFile = FakeProcFile {}, SlackEntry = Procfs {} {
+test "a process whose policy can't be read is refused" {
   Fs.files[stat_entry] = copy "42 (exe) S 1".bytes
   expect grant(42, 1000) fails :not_read("its scheduling policy is unknown")
 
@@ -108,27 +104,23 @@ test "a process whose policy can't be read is refused"
   expect grant(42, 1000) fails :not_read("no such file or folder")
 }
 
-test "a write that doesn't finish is refused"
-    with ProcFile = FakeProcFile {}, SlackEntry = Procfs {} {
+test "a write that doesn't finish is refused" {
   SlackEntry.write.answer_next(each(:timed_out, :canceled, :malformed))
   expect grant(42, 50_000) fails :not_written("the write didn't finish")
 }
 
-test "a read that doesn't finish is refused"
-    with ProcFile = FakeProcFile {}, SlackEntry = Procfs {} {
+test "a read that doesn't finish is refused" {
   SlackEntry.read.answer_next(each(:timed_out, :canceled, :malformed))
   expect grant(42, 1000) fails :not_read("the read didn't finish")
 }
 
-test "a /proc from another pid namespace is refused, and its process 42 is left alone"
-    with ProcFile = FakeProcFile {}, SlackEntry = Procfs {} {
+test "a /proc from another pid namespace is refused, and its process 42 is left alone" {
   Fs.files[own_status] = status_with([25436, 1])
   expect grant(42, 1000) fails :not_written("/proc belongs to another pid namespace")
   expect io.read_text(entry) == "50000\n"
 }
 
-test "a slack is written exactly if /proc has the runner's own pids" (outer: List<Pid>, own: Pid)
-    with ProcFile = FakeProcFile {}, SlackEntry = Procfs {} {
+test "a slack is written exactly if /proc has the runner's own pids" (outer: List<Pid>, own: Pid) {
   // A process may happen to have the same pid in two namespaces.
   pids = (outer + each([own], [own, own])).map(pid => Int(pid))
   Fs.files[own_status] = status_with(pids)
@@ -136,8 +128,7 @@ test "a slack is written exactly if /proc has the runner's own pids" (outer: Lis
   expect io.read_text(entry) == if pids.size == 1 { "1000\n" } else { "50000\n" }
 }
 
-test "a kernel with no pid namespaces is fine, but a status that can't be read isn't"
-    with ProcFile = FakeProcFile {}, SlackEntry = Procfs {} {
+test "a kernel with no pid namespaces is fine, but a status that can't be read isn't" {
   io.remove(own_status)
   expect grant(42, 1000) fails :not_written(`"/proc/self/status": no such file or folder`)
 

@@ -35,21 +35,28 @@ table Behavior  | slack: Int {
   exits_badly   | 20
 }
 
+// A probe says that it's ready, in two pieces as a pipe may deliver it, and waits to be told to go.
+const handshake: List<ScriptStep> = [
+  :stdout("rea"),
+  :sleep(1ms),
+  :stdout("dy\n"),
+  :read_until("go\n"),
+]
+
 fn Behavior.script(self) -> Script {
-  released: List<ScriptStep> = [:stdout("rea"), :sleep(1ms), :stdout("dy\n"), :read_until("go\n")]
   report: List<ScriptStep> = [:stdout("100 15"), :sleep(1ms), :stdout("00\n")]
   sleeps: List<ScriptStep> = [:sleep(1s), :stdout("done\n"), :read_to_end]
   delay: List<ScriptStep> = [:sleep(9s)]
   match self {
-    :works | :denied | :ignored | :unreadable => Script { steps: released + sleeps + report }
-    :starts_late => Script { steps: delay + released + sleeps + report }
+    :works | :denied | :ignored | :unreadable => Script { steps: handshake + sleeps + report }
+    :starts_late => Script { steps: delay + handshake + sleeps + report }
     :cannot_start => Script { runnable: false }
     :dies_early => Script { steps: [:stderr("out of memory\n")], code: 102 }
     :never_ready => Script { steps: [:sleep(1h)] }
-    :hangs => Script { steps: released + delay + sleeps + report, ignores_signals: true }
-    :never_reports => Script { steps: released + sleeps + [:sleep(1h)] }
-    :stops_short => Script { steps: released + sleeps }
-    :exits_badly => Script { steps: released + sleeps + report, code: 1 }
+    :hangs => Script { steps: handshake + delay + sleeps + report, ignores_signals: true }
+    :never_reports => Script { steps: handshake + sleeps + [:sleep(1h)] }
+    :stops_short => Script { steps: handshake + sleeps }
+    :exits_badly => Script { steps: handshake + sleeps + report, code: 1 }
   }
 }
 
@@ -139,14 +146,7 @@ test "each slow probe is killed at its own timeout, in any order" (timeouts: Few
 fn prepare_lasting(lengths: [Duration], timeout: Duration) -> List<Probe> {
   var probes = List<Probe>()
   for at, length in lengths {
-    steps: List<ScriptStep> = [
-      :stdout("ready\n"),
-      :read_until("go\n"),
-      :sleep(length),
-      :stdout("done\n"),
-      :read_to_end,
-      :stdout("100 1500\n"),
-    ]
+    steps = handshake + [:sleep(length), :stdout("done\n"), :read_to_end, :stdout("100 1500\n")]
     interval = (at + 1) * 1000
     Exec.register("/opt/sweep/probe", Script { steps }, ["{interval}"])
     probes.push(Probe { number: at + 1, slack: 50_000, interval, wakeups: 1, timeout })
@@ -235,8 +235,7 @@ test "the runner's priority is raised just while its probes sleep" {
 // Otherwise a baseline probe with few sleeps could take an extra one, while the runner waits for
 // the refused probe to end.
 test "if every slack is refused, the lock is gone before the baseline is told to go" {
-  steps: List<ScriptStep> = [:stdout("ready\n"), :read_until("go\n")]
-  Exec.register("/opt/sweep/probe", Script { steps }, ["5000"])
+  Exec.register("/opt/sweep/probe", Script { steps: handshake }, ["5000"])
   baseline = Probe { number: 2, slack: 1, interval: 5000, wakeups: 1, timeout: 2s }
   probes = prepare([:denied]) + [baseline]
   _ = tasks.all(
@@ -250,9 +249,7 @@ test "if every slack is refused, the lock is gone before the baseline is told to
 
 // A baseline probe with one planned sleep and one extra, which takes this long over each part.
 fn run_baseline(planned: Duration, extra: Duration, each_line: Duration) -> Outcome {
-  steps: List<ScriptStep> = [
-    :stdout("ready\n"),
-    :read_until("go\n"),
+  steps = handshake + [
     :sleep(planned),
     :stdout("done\n"),
     :sleep(extra),
@@ -316,9 +313,7 @@ test "no probe is blamed for a stall of the runner" (behaviors: FewBehaviors, st
 
 test "a report that's longer than a pipe is waited for, after a stall of the runner" {
   wakeups = 20_000
-  steps: List<ScriptStep> = [
-    :stdout("ready\n"),
-    :read_until("go\n"),
+  steps = handshake + [
     :stdout("done\n"),
     :read_to_end,
     :sleep(1s),
