@@ -1,14 +1,9 @@
-# Shared by the scripts that run sweeps on the real kernel.
+# Shared by the scripts that run sweeps on the real kernel, in test/ and in slow/.
+. "$(dirname "$0")/../test/common.sh"
 
 skip() {
   echo "$1" > "$SKIP_FILE"
   exit 0
-}
-
-die() {
-  echo "$1"
-  head -n 30 out err
-  exit 1
 }
 
 # Setting another process's slack takes CAP_SYS_NICE, so a subshell tries it on this shell.

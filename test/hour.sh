@@ -2,13 +2,8 @@
 # report and combine cope with an hour's sweep at 1 ms, and need no privileges. With COPIES=9, each
 # file is over 1 GiB, which is the most that some of the json library's readers take.
 set -eu
+. "$(dirname "$0")/common.sh"
 copies=${COPIES:-1}
-
-die() {
-  echo "$1"
-  head -n 30 out err
-  exit 1
-}
 
 # Runs the program with no capabilities, where that can be arranged, and checks its exit code.
 expect_code() {

@@ -1,12 +1,7 @@
 #!/bin/sh
 # However many intervals a saved sweep has, one can be shown, and a refusal lists them all.
 set -eu
-
-die() {
-  echo "$1"
-  head -c 2000 out err
-  exit 1
-}
+. "$(dirname "$0")/common.sh"
 
 # The longest comes first. Each probe overshoots by its own number, so the last sets the delay.
 awk 'BEGIN {
