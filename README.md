@@ -59,7 +59,7 @@ With too few descriptors to start, Stet's runtime exits with 1, 2 or 102, and th
 ## What's proved
 `stet prove` proves these for every input, and `stet prove --list-claims` gives their exact words.
 
-- A probe starts no timed sleep until it's told to go, and is only told once its slack has been written and read back. The runner never writes it any other slack. A probe whose slack wasn't granted is never measured.
+- A probe starts no timed sleep until it's told to go, and is only told once its slack has been written and read back. The runner never writes it any other slack. A probe whose slack wasn't granted is never measured, and none is asked for its report until its slack has been read back again.
 - A measured probe has all its planned wakeups, and only a baseline probe has more. That one sleeps on until it finds the runner's lock gone. The step that gives up the lock only runs once every probe with slack is done, has ended or has been killed.
 - The step that kills overdue probes only kills one whose own deadline has passed.
 - Overshoot is the wake time minus the deadline, and the baseline delay is the largest overshoot of a measured probe with no slack. If there is such a delay, the report lists and counts exactly the late wakeups.

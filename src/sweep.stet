@@ -147,6 +147,8 @@ fn Fleet.stop_baseline(edit self, take hold: Hold) {
   claim only_granted_advance(old @launched, @launched)
 
   _ = take hold
+
+  // This keeps the deadline of one that's still in its planned sleeps, which `begin` would drop.
   for edit each in @launched {
     if each.probe.is_baseline() and each.stage is :sleeping { each.stage = :stopping }
   }
